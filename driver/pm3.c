@@ -1,0 +1,69 @@
+#include "pm3.h"
+
+#include <assert.h>
+#include <stdlib.h>
+#include <string.h>
+
+#define CHIP_ID 0x4D33
+
+/* The register map. */
+#define REG_ID 0x0000
+#define REG_OUTLET_COUNT 0x0001
+#define REG_WIRING 0x0100
+
+struct pm3_chip {
+  unsigned char *text;
+  dump_reader reader;
+  unsigned outlet_count;
+  unsigned wiring[PM3_MAX_OUTLETS]; /* 1 to 3, as in the registers. */
+};
+
+static int read_setup(pm3_chip *chip, dump_error *error) {
+  dump_reader *reader = &chip->reader;
+  unsigned id, outlet;
+
+  if (!dump_load_block(reader, error)) return 0;
+  if (!dump_take(reader, REG_ID, CHIP_ID, CHIP_ID, "the chip's id", &id, error)) return 0;
+  if (!dump_take(reader, REG_OUTLET_COUNT, 1, PM3_MAX_OUTLETS, "the number of outlets",
+                 &chip->outlet_count, error))
+    return 0;
+
+  for (outlet = 0; outlet < chip->outlet_count; outlet++) {
+    if (!dump_take(reader, REG_WIRING + outlet, 1, PM3_PHASES, "an outlet's phase",
+                   &chip->wiring[outlet], error))
+      return 0;
+  }
+  return dump_check_all_taken(reader, error);
+}
+
+pm3_status pm3_open(const unsigned char *dump, size_t size, pm3_chip **chip, dump_error *error) {
+  pm3_chip *opened = calloc(1, sizeof *opened);
+  if (!opened) return PM3_NO_MEMORY;
+
+  opened->text = malloc(size + 1); /* malloc(0) may return NULL. */
+  if (!opened->text) {
+    pm3_close(opened);
+    return PM3_NO_MEMORY;
+  }
+  if (size > 0) memcpy(opened->text, dump, size);
+  dump_start(&opened->reader, opened->text, size);
+
+  if (!read_setup(opened, error)) {
+    pm3_close(opened);
+    return PM3_DAMAGED;
+  }
+  *chip = opened;
+  return PM3_OK;
+}
+
+void pm3_close(pm3_chip *chip) {
+  free(chip->text);
+  free(chip);
+}
+
+unsigned pm3_outlet_count(const pm3_chip *chip) { return chip->outlet_count; }
+
+unsigned pm3_outlet_phase(const pm3_chip *chip, unsigned outlet) {
+  assert(outlet < chip->outlet_count);
+  return chip->wiring[outlet] - 1;
+}
