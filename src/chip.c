@@ -30,4 +30,27 @@ static PhaseList chip_Chip_wiring(Chip *self) {
   return wiring;
 }
 
+static Sample latched_sample(const pm3_chip *chip) {
+  Sample sample = {0};
+  for (unsigned phase = 0; phase < PM3_PHASES; phase++) {
+    sample.totals.data[phase] = pm3_phase_milliamps(chip, phase);
+  }
+  for (unsigned outlet = 0; outlet < pm3_outlet_count(chip); outlet++) {
+    stet_push(&sample.outlets, pm3_outlet_milliamps(chip, outlet));
+  }
+  return sample;
+}
+
+static StetOutcome chip_Chip_next_sample(Chip *self, int64_t outlet_count, StetOutcome ok(SampleOrNone result)) {
+  (void)outlet_count;  // It's for the guarded claim, which compares it with what the driver gives.
+  pm3_chip *chip = (pm3_chip *)self;
+  dump_error error;
+  switch (pm3_latch(chip, &error)) {
+    case PM3_OK: return ok((SampleOrNone){.is_some = true, .value = latched_sample(chip)});
+    case PM3_END: return ok((SampleOrNone){.is_some = false});
+    case PM3_DAMAGED: return fail_with_error(&error);
+    default: abort();
+  }
+}
+
 static void chip_free_Chip(Chip *self) { pm3_close((pm3_chip *)self); }

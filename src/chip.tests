@@ -1,8 +1,18 @@
 // These tests call the real C driver.
 
+const two_outlets = "0000: 4D33 0002\n0100: 0001 0002\n"
+const one_sample = "sample\n0200: 0001 0002 0003\n0300: 0004 0005\n"
+
+fn samples_in(dump: [u8]) -> List<Sample> {
+  var chip = Chip.open(dump), samples = List<Sample>()
+  outlet_count = chip.wiring().size
+  while chip.next_sample(outlet_count) is some(sample) { samples.push(sample) }
+  samples
+}
+
 // Returns what's wrong with a dump, or "nothing".
 fn damage_in(dump: [u8]) -> Text {
-  _ = Chip.open(dump) catch e { return "{e.line}: {e.message}" }
+  _ = samples_in(dump) catch e { return "{e.line}: {e.message}" }
   "nothing"
 }
 
@@ -48,4 +58,59 @@ test "a value has exactly four hex digits" {
 test "any other line is refused" {
   line = each("0000 4D33", "000: 4D33", ":", "samples", "sample 1", "\0")
   expect damage_in(line) == "1: expected an address such as 0100: or just the word sample"
+}
+
+test "one handle gives each sample in turn, and then none" {
+  var chip = Chip.open(two_outlets + one_sample + "sample\n0300: FFFF 0000\n0200: 03E8 00ff ABCD")
+  expect chip.next_sample(2) == Sample { outlets: [4, 5], totals: [1, 2, 3] }
+  expect chip.next_sample(2) == Sample { outlets: [65_535, 0], totals: [1000, 255, 0xabcd] }
+  expect chip.next_sample(2) is none
+  expect chip.next_sample(2) is none
+}
+
+test "two open chips don't share their place" {
+  var first = Chip.open(two_outlets + one_sample), second = Chip.open(two_outlets + one_sample)
+  expect first.next_sample(2) is not none and second.next_sample(2) is not none
+}
+
+test "a sample can't borrow a value from the one before" {
+  start = two_outlets + one_sample + "sample\n"
+  expect damage_in(start + "0200: 0001 0002 0003\n0300: 0004")
+    == "6: register 0301 (an outlet's current) is missing"
+  expect damage_in(start + "0300: 0004 0005") == "6: register 0200 (a phase's total) is missing"
+}
+
+test "a sample can't move an outlet, add one or run into the next sample" {
+  start = two_outlets + one_sample
+  expect damage_in(start + "0100: 0003") == "6: register 0100 doesn't belong here"
+  expect damage_in(start + "0302: 0003") == "6: register 0302 doesn't belong here"
+  expect damage_in(start + "0200: 0001 0002 0003") == "6: register 0200 is given twice"
+}
+
+test "a damaged chip stays damaged" {
+  var chip = Chip.open(two_outlets + "sample\n?\n" + one_sample)
+  expect chip.next_sample(2) fails DamagedDump { line: 4, .. }
+  expect chip.next_sample(2) fails DamagedDump { line: 4, .. }
+}
+
+test "a dump that's cut off inside a sample is refused" {
+  kept = each(1..one_sample.size - 1)
+  expect damage_in(two_outlets + one_sample + one_sample[..kept]) != "nothing"
+}
+
+test "any readings come through unchanged" (readings: List<([u16; 2], [u16; 3])>) {
+  var dump = "{two_outlets}"
+  for (outlets, totals) in readings {
+    dump.add("sample\n0200: {totals.map(total => total.hex(4)).join(" ")}\n")
+    dump.add("0300: {outlets.map(outlet => outlet.hex(4)).join(" ")}\n")
+  }
+
+  expect samples_in(dump)
+    == readings.map(((outlets, totals)) => Sample { outlets: copy outlets[..], totals })
+}
+
+test "no changed byte crashes the driver or loses a sample" (position: u8, byte: u8) {
+  var dump = concat([two_outlets, one_sample, one_sample])
+  dump[Int(position) % dump.size] = byte
+  if damage_in(dump) == "nothing" { expect samples_in(dump).size == 2 }
 }
