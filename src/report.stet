@@ -1,0 +1,74 @@
+// What the technician reads. It's made from a Tally alone, so no discarded sample can reach it.
+
+import unicode
+import ./imbalance { Imbalance }
+import ./strip { Phase }
+import ./tally { Tally }
+
+// The arrays have an item for each phase.
+pub type Report {
+  loads: [u16; 3],
+  outlets: [List<Int>; 3],
+  imbalance: Imbalance,
+  sample_count: Int,
+}
+
+spec fn times_wired(number: Int, phase: Phase, wiring: [Phase]) -> Int {
+  if 1 <= number <= wiring.size and wiring[number - 1] == phase { 1 } else { 0 }
+}
+
+// Returns the numbers of a phase's outlets, which are counted from 1.
+fn outlets_on(phase: Phase, wiring: [Phase]) -> List<Int> {
+  claim every number: Int {
+    result.count(listed => listed == number) == times_wired(number, phase, wiring)
+  }
+
+  var numbers = List<Int>()
+  for index, wired_to in wiring {
+    invariant every number: Int {
+      numbers.count(listed => listed == number) == times_wired(number, phase, wiring[..index])
+    }
+
+    if wired_to == phase { numbers.push(index + 1) }
+  }
+
+  numbers
+}
+
+// Returns none if no sample was accepted.
+pub fn Report.of(tally: Tally) -> Report? {
+  claim (result is none) == tally.accepted.is_empty()
+  claim if result is some(report) {
+    report.loads == tally.loads()
+      and report.imbalance == Imbalance.of(report.loads)
+      and report.sample_count == tally.accepted.size
+  }
+
+  // Each outlet is listed once under its own phase, and under no other. Nothing else is listed.
+  claim if result is some(report) {
+    every phase: Phase, number: Int {
+      report.outlets[Int(phase)].count(listed => listed == number)
+        == times_wired(number, phase, tally.wiring)
+    }
+  }
+
+  loads = try tally.loads()
+  outlets = [
+    outlets_on(:l1, tally.wiring),
+    outlets_on(:l2, tally.wiring),
+    outlets_on(:l3, tally.wiring),
+  ]
+  Report { loads, outlets, imbalance: Imbalance.of(loads), sample_count: tally.count }
+}
+
+pub fn Report.to_text(self) -> Text {
+  var rows: List<List<Text>> = [["Phase", "Load", "Outlets"]]
+  for index, phase in Phase.all {
+    numbers = @outlets[index].map(number => "{number}")
+    listed = if numbers.is_empty() { "none" } else { numbers.join(" ") }
+    rows.push([phase.label, "{@loads[index]} mA", listed])
+  }
+
+  unicode.format_table(rows, [:left, :right])
+    + "\nImbalance: {@imbalance}\nAccepted samples: {@sample_count}\n"
+}
