@@ -13,7 +13,7 @@ pub type Wiring = List<Phase>
 pub data Sample { outlets: List<u16>, totals: [u16; 3] }
 
 // By how many milliamps a phase's outlets may exceed its total.
-pub type Tolerance = Int where it >= 0
+pub type Tolerance = Int where it >= 0, "can't be negative"
 
 // A phase whose outlets add up to more than its total plus the tolerance.
 pub data Excess { phase: Phase, outlet_sum: Int, total: u16 }
