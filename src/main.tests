@@ -1,5 +1,6 @@
 // These tests run the real main, and the real C driver, on a simulated machine.
 import server/scenarios { CommandResult, run_command, start_command }
+import ./strip { Phase }
 
 const setup = "0000: 4D33 0004\n0100: 0001 0002 0003 0001\n"
 
@@ -77,5 +78,52 @@ test "a report that can't be written is an error" with scenarios {
     process = start_command("-t 10 strip")
     process.close_output()
     expect process.wait_for_exit(1m) == 3
+  })
+}
+
+// Generated readings are small, so that ties, idle phases and near misses are common.
+type Small = Int where 0 <= it <= 12
+data Reading { outlets: [Small; 4], totals: [Small; 3] }
+
+// Works out the report's words from SPEC.md, with none of the program's code.
+fn model_report(wiring: [Phase; 4], readings: [Reading], tolerance: Int) -> Text {
+  outlets_of = [0, 1, 2].map(phase => [0, 1, 2, 3].filter(n => Int(wiring[n]) == phase))
+  kept = readings.filter(reading => [0, 1, 2].all(phase => {
+    outlets_of[phase].sum(n => Int(reading.outlets[n])) <= reading.totals[phase] + tolerance
+  }))
+
+  if kept.is_empty() { return "" }
+
+  loads = [0, 1, 2].map(phase => kept.sum(reading => Int(reading.totals[phase])) / kept.size)
+  var words = "Phase Load Outlets"
+  for phase, load in loads {
+    words.add(" L{phase + 1} {load} mA")
+    for n in outlets_of[phase] { words.add(" {n + 1}") }
+    if outlets_of[phase].is_empty() { words.add(" none") }
+  }
+
+  // Count up for as long as that many means fit in 100 times the spread.
+  spread = loads.sorted()[2] - loads.sorted()[0]
+  var percent = 0
+  while spread > 0 and (percent + 1) * loads.sum() <= 3 * 100 * spread { percent += 1 }
+  "{words} Imbalance: {percent}% Accepted samples: {kept.size}"
+}
+
+test "the report matches a simple model" (
+  wiring: [Phase; 4],
+  readings: List<Reading>,
+  tolerance: Small,
+) with scenarios {
+  var dump = "0000: 4D33 0004\n0100: {wiring.map(phase => (Int(phase) + 1).hex(4)).join(" ")}\n"
+  for reading in readings {
+    dump.add("sample\n0200: {reading.totals.map(total => total.hex(4)).join(" ")}\n")
+    dump.add("0300: {reading.outlets.map(outlet => outlet.hex(4)).join(" ")}\n")
+  }
+
+  expected = model_report(wiring, readings, tolerance)
+  with_tool(() => {
+    result = run_command("-t {tolerance} -", input: dump)
+    expect result.stdout.words().list().join(" ") == expected
+    expect result.exit_code == if expected == "" { 1 } else { 0 }
   })
 }
