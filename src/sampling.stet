@@ -14,6 +14,9 @@ spec fn listed(answer: Sample??) -> [Sample] {
 }
 
 pub fn take_all(edit chip: Chip, tolerance: Tolerance) -> Outcome {
+  // Damage anywhere in the dump fails the reading, and nothing else does.
+  claim fails == (Chip.next_sample failed _)
+
   // The tally has exactly the driver's acceptable samples, and the driver has no more to give.
   claim if succeeds {
     result.tally.accepted == Chip.next_sample.calls
