@@ -16,3 +16,8 @@
 ## Other rules
 - The mean in the imbalance is exact. Only the percentage is rounded.
 - Three phases with no load are even, at 0%.
+- Outlets and samples are numbered from 1, in the order of the registers and of the dump. Discarded samples have numbers too.
+- A phase's total may be any amount above its outlets' sum, and a phase with no outlets still counts in the imbalance.
+- A discard's message names only the first phase that's over.
+- Damage anywhere refuses the whole dump. Only the first damage is reported, and no discards are. A missing register is reported at the line where its sample or the setup begins.
+- A dump has no end marker, so one that's cut off exactly between two samples reads as a shorter dump.
