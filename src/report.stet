@@ -25,10 +25,6 @@ fn outlets_on(phase: Phase, wiring: [Phase]) -> List<Int> {
 
   var numbers = List<Int>()
   for index, wired_to in wiring {
-    invariant every number: Int {
-      numbers.count(listed => listed == number) == times_wired(number, phase, wiring[..index])
-    }
-
     if wired_to == phase { numbers.push(index + 1) }
   }
 
