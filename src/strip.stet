@@ -23,10 +23,29 @@ pub spec fn drawn_on(phase: Phase, wiring: [Phase], outlets: [u16]) -> Int {
     .sum(outlet => if wiring[outlet] == phase { Int(outlets[outlet]) } else { 0 })
 }
 
+spec fn is_within(phase: Phase, sample: Sample, wiring: [Phase], tolerance: Int) -> Bool {
+  drawn_on(phase, wiring, sample.outlets) <= sample.totals[Int(phase)] + tolerance
+}
+
 pub spec fn is_acceptable(sample: Sample, wiring: [Phase], tolerance: Int) -> Bool {
-  drawn_on(:l1, wiring, sample.outlets) <= sample.totals[0] + tolerance
-    and drawn_on(:l2, wiring, sample.outlets) <= sample.totals[1] + tolerance
-    and drawn_on(:l3, wiring, sample.outlets) <= sample.totals[2] + tolerance
+  is_within(:l1, sample, wiring, tolerance)
+    and is_within(:l2, sample, wiring, tolerance)
+    and is_within(:l3, sample, wiring, tolerance)
+}
+
+// Whether this names the first phase that's over, and has that phase's own figures.
+pub spec fn is_first_excess(
+  excess: Excess,
+  sample: Sample,
+  wiring: [Phase],
+  tolerance: Int,
+) -> Bool {
+  excess.outlet_sum == drawn_on(excess.phase, wiring, sample.outlets)
+    and excess.total == sample.totals[Int(excess.phase)]
+    and excess.outlet_sum > excess.total + tolerance
+    and every earlier: Phase {
+      if Int(earlier) < Int(excess.phase) { is_within(earlier, sample, wiring, tolerance) }
+    }
 }
 
 fn Sample.outlet_sum(self, phase: Phase, wiring: [Phase]) -> Int {
@@ -45,11 +64,7 @@ fn Sample.outlet_sum(self, phase: Phase, wiring: [Phase]) -> Int {
 pub fn Sample.first_excess(self, wiring: [Phase], tolerance: Tolerance) -> Excess? {
   require @outlets.size == wiring.size
   claim (result is none) == is_acceptable(self, wiring, tolerance)
-  claim if result is some(excess) {
-    excess.outlet_sum == drawn_on(excess.phase, wiring, @outlets)
-      and excess.total == @totals[Int(excess.phase)]
-      and excess.outlet_sum > excess.total + tolerance
-  }
+  claim if result is some(excess) { is_first_excess(excess, self, wiring, tolerance) }
 
   for phase in Phase.all {
     outlet_sum = @outlet_sum(phase, wiring)

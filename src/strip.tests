@@ -13,6 +13,14 @@ test "each phase is judged alone, whatever room the others have" {
   expect sample.first_excess(wiring, 0) == Excess { phase, outlet_sum: 100, total: 99 }
 }
 
+test "of several phases that are over, the first is named, and not the worst" {
+  outlets: List<u16> = [1, 20, 1, 300]
+  expect Sample { outlets, totals: [0, 0, 0] }.first_excess(wiring, 0)?.phase == :l1
+  expect Sample { outlets, totals: [0, 20, 0] }.first_excess(wiring, 0)?.phase == :l1
+  expect Sample { outlets, totals: [2, 0, 0] }.first_excess(wiring, 0)?.phase == :l2
+  expect Sample { outlets, totals: [0, 0, 0] }.first_excess(wiring, 20)?.phase == :l3
+}
+
 test "a phase may carry more than its outlets, or have no outlets" {
   expect Sample { outlets: [10], totals: [500, 500, 500] }.first_excess([:l2], 0) is none
 }

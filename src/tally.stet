@@ -1,6 +1,6 @@
 // Adds up the accepted samples, and keeps the discarded ones out.
 
-import ./strip { Excess, Sample, Tolerance, Wiring, is_acceptable }
+import ./strip { Excess, Sample, Tolerance, Wiring, is_acceptable, is_first_excess }
 
 pub type Tally {
   pub readonly wiring: Wiring,
@@ -24,6 +24,7 @@ pub fn Tally.new(take wiring: Wiring, tolerance: Tolerance) -> Tally { Tally { w
 pub fn Tally.add(edit self, sample: Sample) -> Excess? {
   require sample.outlets.size == @wiring.size
   claim (result is none) == is_acceptable(sample, @wiring, @tolerance)
+  claim if result is some(excess) { is_first_excess(excess, sample, @wiring, @tolerance) }
   claim if result is none {
     @accepted == old @accepted + [sample]
   } else {
