@@ -36,10 +36,19 @@ pub fn Imbalance.of(loads: [u16; 3]) -> Imbalance {
 
 pub Imbalance is Shown {
   fn text(self) -> Text {
+    claim (result == "0%") == (self is :even)
+    claim (result == "<1%") == (self is :under_one_percent)
+    claim if self is :percent(percent) { result == "{percent}%" }
+
     match self {
       :even => "0%"
       :under_one_percent => "<1%"
       :percent(percent) => "{percent}%"
     }
   }
+}
+
+// What the technician sees is 0% exactly when all three phases read the same.
+pub proof fn zero_means_equal(loads: [u16; 3]) {
+  claim ("{Imbalance.of(loads)}" == "0%") == (loads[0] == loads[1] and loads[1] == loads[2])
 }

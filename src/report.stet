@@ -57,14 +57,31 @@ pub fn Report.of(tally: Tally) -> Report? {
   Report { loads, outlets, imbalance: Imbalance.of(loads), sample_count: tally.count }
 }
 
-pub fn Report.to_text(self) -> Text {
-  var rows: List<List<Text>> = [["Phase", "Load", "Outlets"]]
-  for index, phase in Phase.all {
-    numbers = @outlets[index].map(number => "{number}")
-    listed = if numbers.is_empty() { "none" } else { numbers.join(" ") }
-    rows.push([phase.label, "{@loads[index]} mA", listed])
+// The cells of a phase's row in the table.
+fn Report.row(self, phase: Phase) -> List<Text> {
+  claim result.size == 3
+  claim result[0] == "L{Int(phase) + 1}" and result[1] == "{@loads[Int(phase)]} mA"
+  claim if @outlets[Int(phase)].is_empty() {
+    result[2] == "none"
+  } else {
+    result[2] == @outlets[Int(phase)].map(number => "{number}").join(" ")
   }
 
+  numbers = @outlets[Int(phase)].map(number => "{number}")
+  listed = if numbers.is_empty() { "none" } else { numbers.join(" ") }
+  [phase.label, "{@loads[Int(phase)]} mA", listed]
+}
+
+pub fn Report.to_text(self) -> Text {
+  claim any unicode.format_table(rows, _) returned table {
+    rows.size == 4
+      and rows[1] == @row(:l1)
+      and rows[2] == @row(:l2)
+      and rows[3] == @row(:l3)
+      and result == "{table}\nImbalance: {@imbalance}\nAccepted samples: {@sample_count}\n"
+  }
+
+  rows: List<List<Text>> = [["Phase", "Load", "Outlets"], @row(:l1), @row(:l2), @row(:l3)]
   unicode.format_table(rows, [:left, :right])
     + "\nImbalance: {@imbalance}\nAccepted samples: {@sample_count}\n"
 }
