@@ -5,8 +5,8 @@ import io
 import system
 import ./chip { Chip, DamagedDump }
 import ./report { Report }
-import ./sampling { Discard, Outcome }
-import ./strip { Tolerance }
+import ./sampling { Discard, Outcome, samples_given }
+import ./strip { Tolerance, is_acceptable }
 
 // Shows how evenly a power strip's three phases are loaded.
 data Options {
@@ -17,6 +17,21 @@ data Options {
 Options is cli.Cli { dump as "DUMP", tolerance as "-t --tolerance MILLIAMPS" }
 
 fn read_chip(options: Options) -> Outcome {
+  // The driver gets all of the dump that the user named, and nothing else.
+  claim before io.reader_or_stdin(path) { path == options.dump.path() }
+  claim before Chip.open(dump) {
+    last io.Reader.read_all returned contents and dump == contents
+  }
+
+  claim Chip.open.calls.size <= 1
+
+  // A dump is refused only if it can't be read, or the driver finds damage.
+  claim fails
+    == (io.reader_or_stdin failed _
+      or io.Reader.read_all failed _
+      or Chip.open failed _
+      or Chip.next_sample failed _)
+
   var chip = Chip.open(io.reader_or_stdin(options.dump.path()).read_all())
   sampling.take_all(edit chip, options.tolerance)
 }
@@ -27,7 +42,59 @@ fn explain(discard: Discard, tolerance: Tolerance) -> Text {
     + " {excess.outlet_sum} mA, over its total of {excess.total} mA plus {tolerance} mA"
 }
 
+// Whether the driver opened the dump and read to its end, and found no damage.
+spec fn is_read_to_end() -> Bool {
+  Chip.open never failed and Chip.next_sample never failed and last Chip.next_sample returned none
+}
+
 fn main() -> u8 {
+  // Nothing but the help or one report goes to standard output.
+  claim never uses Stdout except [io.write_stdout, cli.read, cli.report]
+  claim io.write_stdout.calls.size <= 1
+
+  // The chip is read once, with the user's options.
+  claim read_chip.calls.size <= 1
+  claim before read_chip(passed) {
+    last cli.read<Options> returned options and identical(passed, options)
+  }
+
+  // A damaged dump never gives a report.
+  claim before io.write_stdout(_) { is_read_to_end() }
+
+  // The report is of the samples that are acceptable under the tolerance that the user gave.
+  claim before io.write_stdout(printed) {
+    any cli.read<Options>(_, _, _, _, _) returned options {
+      any Report.of(tally) returned some(report) {
+        printed == report.to_text().bytes
+          and last Chip.wiring returned wiring
+          and tally.wiring == wiring
+          and tally.accepted
+            == samples_given().filter(sample => is_acceptable(sample, wiring, options.tolerance))
+      }
+    }
+  }
+
+  // A sound dump with an acceptable sample always gives a report, and one without exits with 1.
+  claim every cli.read<Options>(_, _, _, _, _) returned options {
+    every Chip.wiring(_) returned wiring {
+      if is_read_to_end() {
+        if samples_given().any(sample => is_acceptable(sample, wiring, options.tolerance)) {
+          result == 0 or result == 3
+        } else {
+          result == 1
+        }
+      }
+    }
+  }
+
+  // Once the options are read, the exit code says what happened.
+  claim after cli.read<Options>(_, _, _, _, _) returned _ {
+    (result == 0) == (io.write_stdout returned _)
+      and (result == 2) == (read_chip failed _)
+      and (result == 3) == (io.write_stdout failed _)
+      and (result == 2 or is_read_to_end())
+  }
+
   options = cli.read<Options>("phase-readout") catch e { return cli.report(e) }
   outcome = read_chip(options) catch e {
     return match e {
