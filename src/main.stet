@@ -5,7 +5,7 @@ import io
 import system
 import ./chip { Chip, DamagedDump }
 import ./report { Report }
-import ./sampling { Discard, Outcome, samples_given }
+import ./sampling { Discard, Outcome, are_discards_of, samples_given }
 import ./strip { Tolerance, is_acceptable }
 
 // Shows how evenly a power strip's three phases are loaded.
@@ -38,8 +38,19 @@ fn read_chip(options: Options) -> Outcome {
 
 fn explain(discard: Discard, tolerance: Tolerance) -> Text {
   excess = discard.excess
-  "sample {discard.number} discarded: {excess.phase.label}'s outlets add up to"
+  "phase-readout: sample {discard.number} discarded: {excess.phase.label}'s outlets add up to"
     + " {excess.outlet_sum} mA, over its total of {excess.total} mA plus {tolerance} mA"
+}
+
+// These stay out of the report, so that it's the same as if the samples had never been taken.
+fn print_discards(discards: [Discard], tolerance: Tolerance) {
+  // Each discard gets one line, in order.
+  claim io.print_error.calls.size == discards.size
+  claim before io.print_error(line) {
+    discards.get(io.print_error.calls.size) is some(discard) and line == explain(discard, tolerance)
+  }
+
+  for discard in discards { io.print_error(explain(discard, tolerance)) }
 }
 
 // Whether the driver opened the dump and read to its end, and found no damage.
@@ -74,6 +85,15 @@ fn main() -> u8 {
     }
   }
 
+  // The discards are explained exactly when the dump is sound, and by the same tolerance.
+  claim print_discards.calls.size == if is_read_to_end() { 1 } else { 0 }
+  claim before print_discards(discards, tolerance) {
+    last cli.read<Options> returned options
+      and tolerance == options.tolerance
+      and last Chip.wiring returned wiring
+      and are_discards_of(discards, samples_given(), wiring, tolerance)
+  }
+
   // A sound dump with an acceptable sample always gives a report, and one without exits with 1.
   claim every cli.read<Options>(_, _, _, _, _) returned options {
     every Chip.wiring(_) returned wiring {
@@ -104,11 +124,7 @@ fn main() -> u8 {
     }
   }
 
-  // These stay out of the report, so that it's the same as if the samples had never been taken.
-  for discard in outcome.discards {
-    io.print_error("phase-readout: {explain(discard, options.tolerance)}")
-  }
-
+  print_discards(outcome.discards, options.tolerance)
   report = Report.of(outcome.tally) else {
     if outcome.discards.is_empty() {
       return io.report(1, "phase-readout: the dump has no samples")
