@@ -1,4 +1,6 @@
 // These tests call the real C driver.
+import random
+import ./helpers { arbitrary_sample, dump_of, irregular_wiring }
 
 const two_outlets = "0000: 4D33 0002\n0100: 0001 0002\n"
 const one_sample = "sample\n0200: 0001 0002 0003\n0300: 0004 0005\n"
@@ -113,4 +115,43 @@ test "no changed byte crashes the driver or loses a sample" (position: u8, byte:
   var dump = concat([two_outlets, one_sample, one_sample])
   dump[Int(position) % dump.size] = byte
   if damage_in(dump) == "nothing" { expect samples_in(dump).size == 2 }
+}
+
+test "on a strip of any size, each outlet keeps its own phase and its own currents" {
+  outlet_count = each(1..=256)
+  var rng = random.new(outlet_count)
+  wiring = irregular_wiring(edit rng, outlet_count)
+  samples = List.filled_by(3, _ => arbitrary_sample(edit rng, outlet_count))
+  dump = dump_of(wiring, samples, per_line: each(8, 256))
+  expect Chip.open(dump).wiring() == wiring
+  expect samples_in(dump) == samples
+}
+
+test "every value that a register can hold comes through" {
+  var samples = List<Sample>()
+  for high in 0..256 {
+    outlets = List.filled_by(256, low => u16(high * 256 + low))
+    samples.push(Sample { outlets, totals: [outlets[0], outlets[high], outlets[255]] })
+  }
+
+  expect samples_in(dump_of(List.filled(256, strip.Phase.l1), samples)) == samples
+}
+
+test "on the largest strip, any one register that's missing or repeated is found" {
+  var rng = random.new(1)
+  wiring = irregular_wiring(edit rng, 256)
+  lines =
+    dump_of(wiring, [arbitrary_sample(edit rng, 256)], per_line: 1).lines().map(line => "{line}\n")
+  sample_at = lines.find("sample\n") else panic("the dump has a sample")
+
+  for at, line in lines {
+    if at == sample_at { continue }
+
+    register = "register {line[..4].upper_ascii()}"
+    block_line = if at < sample_at { 1 } else { sample_at + 1 }
+    without = damage_in(lines[..at].join("") + lines[at + 1..].join(""))
+    expect without.starts_with("{block_line}: {register} (") and without.ends_with(") is missing")
+    expect damage_in(lines[..at + 1].join("") + lines[at..].join(""))
+      == "{at + 2}: {register} is given twice"
+  }
 }
