@@ -1,6 +1,12 @@
 // These tests run the real main, and the real C driver, on a simulated machine.
+import arrays
+import random { Rng }
 import server/scenarios { CommandResult, run_command, start_command }
-import ./strip { Phase }
+import ./helpers { dump_of, irregular_wiring }
+import ./strip { Phase, Sample }
+
+const readme: Str = embed "../README.md"
+const rack_dump: Str = embed "../examples/rack.dump"
 
 const setup = "0000: 4D33 0004\n0100: 0001 0002 0003 0001\n"
 
@@ -81,49 +87,145 @@ test "a report that can't be written is an error" with scenarios {
   })
 }
 
-// Generated readings are small, so that ties, idle phases and near misses are common.
-type Small = Int where 0 <= it <= 12
-data Reading { outlets: [Small; 4], totals: [Small; 3] }
-
-// Works out the report's words from SPEC.md, with none of the program's code.
-fn model_report(wiring: [Phase; 4], readings: [Reading], tolerance: Int) -> Text {
-  outlets_of = [0, 1, 2].map(phase => [0, 1, 2, 3].filter(n => Int(wiring[n]) == phase))
-  kept = readings.filter(reading => [0, 1, 2].all(phase => {
-    outlets_of[phase].sum(n => Int(reading.outlets[n])) <= reading.totals[phase] + tolerance
-  }))
-
-  if kept.is_empty() { return "" }
-
-  loads = [0, 1, 2].map(phase => kept.sum(reading => Int(reading.totals[phase])) / kept.size)
-  var words = "Phase Load Outlets"
-  for phase, load in loads {
-    words.add(" L{phase + 1} {load} mA")
-    for n in outlets_of[phase] { words.add(" {n + 1}") }
-    if outlets_of[phase].is_empty() { words.add(" none") }
-  }
-
-  // Count up for as long as that many means fit in 100 times the spread.
-  spread = loads.sorted()[2] - loads.sorted()[0]
-  var percent = 0
-  while spread > 0 and (percent + 1) * loads.sum() <= 3 * 100 * spread { percent += 1 }
-  "{words} Imbalance: {percent}% Accepted samples: {kept.size}"
+test "an ordinary tolerance is kept to the milliamp" with scenarios {
+  tolerance = each(0, 13, 50, 250, 999, 1000, 5000, 64_534)
+  at_limit = Sample { outlets: [u16(1000 + tolerance)], totals: [1000, 1000, 1000] }
+  over = Sample { outlets: [u16(1001 + tolerance)], totals: [9000, 1000, 9000] }
+  with_tool(() => {
+    result = run_command("-t {tolerance} -", input: dump_of([:l2], [at_limit, over]))
+    expect result.exit_code == 0
+    expect result.stdout.ends_with("\nImbalance: 0%\nAccepted samples: 1\n")
+    expect result.stderr
+      == "phase-readout: sample 2 discarded: L2's outlets add up to"
+        + " {1001 + tolerance} mA, over its total of 1000 mA plus {tolerance} mA\n"
+  })
 }
 
-test "the report matches a simple model" (
+test "README.md's example gives what it shows" with scenarios {
+  with_tool(() => {
+    result = run_command("--tolerance 50 -", input: rack_dump)
+    shown = (result.stderr + result.stdout).lines()
+      .map(line => if line == "" { "\n" } else { "    {line}\n" })
+    expect result.exit_code == 0
+    expect readme.contains("--tolerance 50 examples/rack.dump\n{shown.join("")}\n")
+  })
+}
+
+fn model_imbalance(loads: [Int]) -> Text {
+  spread = loads.sorted()[2] - loads.sorted()[0]
+  if spread == 0 { return "0%" }
+
+  // Count up for as long as that many means fit in 100 times the spread.
+  var percent = 0
+  while (percent + 1) * loads.sum() <= 3 * 100 * spread { percent += 1 }
+  if percent == 0 { "<1%" } else { "{percent}%" }
+}
+
+fn model_report(outlets_of: [List<Int>], kept: [Sample]) -> Text {
+  loads = [0, 1, 2].map(phase => kept.sum(sample => Int(sample.totals[phase])) / kept.size)
+  width = "{loads.sorted()[2]}".size
+  var report = "Phase  {"Load".pad_start(width + 3)}  Outlets\n"
+  for phase, load in loads {
+    report.add("L{phase + 1}     {"{load}".pad_start(width)} mA ")
+    for outlet in outlets_of[phase] { report.add(" {outlet + 1}") }
+    report.add(if outlets_of[phase].is_empty() { " none\n" } else { "\n" })
+  }
+
+  "{report}\nImbalance: {model_imbalance(loads)}\nAccepted samples: {kept.size}\n"
+}
+
+// Works out all that the command prints from SPEC.md and NOTES.md, with none of the program's code.
+fn model_result(wiring: [Phase], samples: [Sample], tolerance: Int) -> CommandResult {
+  if samples.is_empty() { return refusal(1, "the dump has no samples") }
+
+  var outlets_of = List.filled(3, List<Int>()), kept = List<Sample>(), stderr = ""
+  for outlet, phase in wiring { outlets_of[Int(phase)].push(outlet) }
+
+  for index, sample in samples {
+    sums = outlets_of.map(outlets => outlets.sum(outlet => Int(sample.outlets[outlet])))
+    if [0, 1, 2].find_where(phase => sums[phase] > sample.totals[phase] + tolerance) is some(over) {
+      stderr.add("phase-readout: sample {index + 1} discarded: L{over + 1}'s outlets add up to")
+      stderr.add(
+        " {sums[over]} mA, over its total of {sample.totals[over]} mA plus {tolerance} mA\n"
+      )
+    } else {
+      kept.push(sample)
+    }
+  }
+
+  if kept.is_empty() {
+    return CommandResult {
+      exit_code: 1,
+      stderr: "{stderr}phase-readout: every sample was discarded\n",
+    }
+  }
+
+  CommandResult { stdout: model_report(outlets_of, kept), stderr }
+}
+
+fn expect_as_modeled(wiring: [Phase], samples: [Sample], tolerance: Int) {
+  with_tool(() => {
+    expect run_command("-t {tolerance} -", input: dump_of(wiring, samples))
+      == model_result(wiring, samples, tolerance)
+  })
+}
+
+// These readings are small, so that ties, idle phases and near misses are common.
+type Small = u16 where it <= 12
+data Reading { outlets: [Small; 4], totals: [Small; 3] }
+
+test "the command matches a simple model" (
   wiring: [Phase; 4],
   readings: List<Reading>,
   tolerance: Small,
 ) with scenarios {
-  var dump = "0000: 4D33 0004\n0100: {wiring.map(phase => (Int(phase) + 1).hex(4)).join(" ")}\n"
-  for reading in readings {
-    dump.add("sample\n0200: {reading.totals.map(total => total.hex(4)).join(" ")}\n")
-    dump.add("0300: {reading.outlets.map(outlet => outlet.hex(4)).join(" ")}\n")
+  samples = readings.map(reading => Sample {
+    outlets: reading.outlets.map(outlet => u16(outlet)),
+    totals: arrays.map(reading.totals, total => u16(total)),
+  })
+
+  expect_as_modeled(wiring, samples, tolerance)
+}
+
+// Each phase's outlets share its total plus the tolerance, or a milliamp more or less than that.
+fn borderline_sample(edit rng: Rng, wiring: [Phase], totals: [u16; 3], tolerance: Int) -> Sample {
+  var outlets = List.filled(wiring.size, u16(0))
+  for index, phase in Phase.all {
+    var left = totals[index] + tolerance + [-1, 0, 0, 0, 1][rng.below(5)]
+    var outlets_left = wiring.count(wired_to => wired_to == phase)
+    for outlet, wired_to in wiring {
+      if wired_to != phase { continue }
+
+      share = if outlets_left == 1 { left } else { rng.below(2 * left / outlets_left + 1) }
+      outlets[outlet] = u16(share)
+      left -= share
+      outlets_left -= 1
+    }
   }
 
-  expected = model_report(wiring, readings, tolerance)
-  with_tool(() => {
-    result = run_command("-t {tolerance} -", input: dump)
-    expect result.stdout.words().list().join(" ") == expected
-    expect result.exit_code == if expected == "" { 1 } else { 0 }
+  Sample { outlets, totals }
+}
+
+type RackSize = Int where 24 <= it <= 48
+
+test "the command matches the model on a strip of real size" (seed: Int, outlet_count: RackSize)
+    with scenarios {
+  var rng = random.new(seed)
+  wiring = irregular_wiring(edit rng, outlet_count)
+  tolerance = rng.below(2000)
+
+  // These give equal loads, loads on either side of 1% apart, and loads that are far apart.
+  base = 1000 + rng.below(15_000)
+  variation = [1, 3, base / 30, 16_000][rng.below(4)]
+  samples = List.filled_by(1 + rng.below(8), _ => {
+    totals = arrays.map([base; 3], load => u16(load + rng.below(variation)))
+    borderline_sample(edit rng, wiring, totals, tolerance)
   })
+
+  expect_as_modeled(wiring, samples, tolerance)
+}
+
+test "the command matches the model on either side of 0% and of 1%" with scenarios {
+  third = each(9899, 9900, 9901, 9999, 10_000, 10_001, 10_100, 10_101)
+  expect_as_modeled([:l1], [Sample { outlets: [0], totals: [10_000, 10_000, u16(third)] }], 0)
 }
