@@ -1,6 +1,7 @@
 // These tests call the real C driver.
 import random
 import ./helpers { arbitrary_sample, dump_of, irregular_wiring }
+import ./plain_reader { Contents, read_plainly }
 
 const two_outlets = "0000: 4D33 0002\n0100: 0001 0002\n"
 const one_sample = "sample\n0200: 0001 0002 0003\n0300: 0004 0005\n"
@@ -154,4 +155,66 @@ test "on the largest strip, any one register that's missing or repeated is found
     expect damage_in(lines[..at + 1].join("") + lines[at..].join(""))
       == "{at + 2}: {register} is given twice"
   }
+}
+
+test "of damage in several samples, the earliest is reported" {
+  bad_value = "sample\n0200: 0001 0002 003\n"
+  stray = one_sample + "0302: 0001\n"
+  expect damage_in(two_outlets + bad_value + stray) == "4: register 0202 needs four hex digits"
+  expect damage_in(two_outlets + stray + bad_value) == "6: register 0302 doesn't belong here"
+}
+
+// Returns none if the driver finds damage.
+fn read_by_driver(dump: [u8]) -> Contents? {
+  Contents { wiring: Chip.open(dump).wiring(), samples: samples_in(dump) } catch _ { return none }
+}
+
+test "with any one byte changed, added or lost, the driver agrees with a plain reader" {
+  sound = concat([
+    two_outlets,
+    "# ok\r\n",
+    one_sample,
+    "sample\n0300: aBcD\t00F9 #\n0200: 0001 0002 0003",
+  ])
+  expect read_plainly(sound) is not none
+
+  at = each(0..sound.size)
+  (before, after) = (sound[..at], sound[at + 1..])
+  expect read_by_driver(before) == read_plainly(before)
+  expect read_by_driver(before + after) == read_plainly(before + after)
+  for byte in 0..256 {
+    for dump in [before + [u8(byte)] + after, before + [u8(byte)] + sound[at..]] {
+      expect read_by_driver(dump) == read_plainly(dump)
+    }
+  }
+}
+
+type LineEdit = lose(u8) | repeat(u8, u8) | move(u8, u8) | add_register(u8, u16)
+type LineEdits = List<LineEdit> where it.size <= 3
+type OutletCount = Int where 1 <= it <= 48
+
+test "with lines lost, repeated, moved or added, the driver agrees with a plain reader" (
+  seed: Int,
+  outlet_count: OutletCount,
+  edits: LineEdits,
+) {
+  var rng = random.new(seed)
+  wiring = irregular_wiring(edit rng, outlet_count)
+  samples = List.filled_by(3, _ => arbitrary_sample(edit rng, outlet_count))
+  var lines = dump_of(wiring, samples, per_line: 8).lines().map(line => "{line}\n")
+  for line_edit in edits {
+    count = lines.size
+    match line_edit {
+      :lose(at) => _ = lines.remove(Int(at) % count)
+      :repeat(from, to) => lines.insert(Int(to) % count, copy lines[Int(from) % count])
+      :move(from, to) => {
+        line = lines.remove(Int(from) % count)
+        lines.insert(Int(to) % count, line)
+      }
+      :add_register(at, address) => lines.insert(Int(at) % count, "{address.hex(4)}: 0001\n")
+    }
+  }
+
+  dump = lines.join("")
+  expect read_by_driver(dump) == read_plainly(dump)
 }
