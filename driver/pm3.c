@@ -64,7 +64,8 @@ pm3_status pm3_open(const unsigned char *dump, size_t size, pm3_chip **chip, dum
   pm3_chip *opened = calloc(1, sizeof *opened);
   if (!opened) return PM3_NO_MEMORY;
 
-  opened->text = malloc(size + 1); /* malloc(0) may return NULL. */
+  /* There's no spare byte, so the sanitizers see any read past the end. malloc(0) may be NULL. */
+  opened->text = malloc(size > 0 ? size : 1);
   if (!opened->text) {
     pm3_close(opened);
     return PM3_NO_MEMORY;
