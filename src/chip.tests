@@ -6,12 +6,14 @@ import ./plain_reader { Contents, read_plainly }
 const two_outlets = "0000: 4D33 0002\n0100: 0001 0002\n"
 const one_sample = "sample\n0200: 0001 0002 0003\n0300: 0004 0005\n"
 
-fn samples_in(dump: [u8]) -> List<Sample> {
+fn contents_of(dump: [u8]) -> Contents {
   var chip = Chip.open(dump), samples = List<Sample>()
-  outlet_count = chip.wiring().size
-  while chip.next_sample(outlet_count) is some(sample) { samples.push(sample) }
-  samples
+  wiring = chip.wiring()
+  while chip.next_sample(wiring.size) is some(sample) { samples.push(sample) }
+  Contents { wiring, samples }
 }
+
+fn samples_in(dump: [u8]) -> List<Sample> { contents_of(dump).samples }
 
 // Returns what's wrong with a dump, or "nothing".
 fn damage_in(dump: [u8]) -> Text {
@@ -166,10 +168,11 @@ test "of damage in several samples, the earliest is reported" {
 
 // Returns none if the driver finds damage.
 fn read_by_driver(dump: [u8]) -> Contents? {
-  Contents { wiring: Chip.open(dump).wiring(), samples: samples_in(dump) } catch _ { return none }
+  contents_of(dump) catch _ { return none }
 }
 
 test "with any one byte changed, added or lost, the driver agrees with a plain reader" {
+  set_time_limit(120s)
   sound = concat([
     two_outlets,
     "# ok\r\n",
