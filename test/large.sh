@@ -1,5 +1,5 @@
 #!/bin/sh
-# Runs the built program on the largest chip, with its largest readings, for many samples.
+# Runs the built program on large dumps. The first has the largest chip and the largest readings.
 set -eu
 
 # L1 has 86 outlets, and L2 and L3 have 85 each. With every outlet at 65,535 mA, L1's outlets are
@@ -34,3 +34,59 @@ test "$(grep -c "discarded: L1's" discards)" = 40000
 # The same through a pipe.
 cat dump | "$PROGRAM" --tolerance "$tolerance" - > report 2> discards
 diff expected report
+
+# A day on a rack's strip, sampled each second, with an irregular wiring and an ordinary tolerance.
+# Every outlet has its own current, and each phase's outlets are 0 to 55 mA over its total. awk
+# works out the discards and the report's words as it writes the dump.
+awk -v tolerance=50 'BEGIN {
+  srand(1)
+  printf "0000: 4D33 0030\n0100:"
+  for (outlet = 1; outlet <= 48; outlet++) {
+    wiring[outlet] = phase = outlet <= 3 ? outlet : 1 + int(rand() * 3)
+    outlets[phase] = outlets[phase] " " outlet
+    printf " %04X", phase
+  }
+
+  for (number = 1; number <= 86400; number++) {
+    drawn[1] = drawn[2] = drawn[3] = over = 0
+    printf "\nsample\n0300:"
+    for (outlet = 1; outlet <= 48; outlet++) {
+      current = 100 + int(rand() * 1200)
+      drawn[wiring[outlet]] += current
+      printf " %04X", current
+    }
+
+    printf "\n0200:"
+    for (phase = 1; phase <= 3; phase++) {
+      total[phase] = drawn[phase] - int(rand() * 56)
+      if (!over && drawn[phase] > total[phase] + tolerance) over = phase
+      printf " %04X", total[phase]
+    }
+
+    if (over) {
+      printf "phase-readout: sample %d discarded: L%d\047s outlets add up to %d mA,", \
+        number, over, drawn[over] > "expected_discards"
+      printf " over its total of %d mA plus %d mA\n", total[over], tolerance > "expected_discards"
+    } else {
+      accepted++
+      for (phase = 1; phase <= 3; phase++) sum[phase] += total[phase]
+    }
+  }
+
+  print "Phase Load Outlets" > "expected"
+  for (phase = 1; phase <= 3; phase++) {
+    load = int(sum[phase] / accepted)
+    if (phase == 1 || load > largest) largest = load
+    if (phase == 1 || load < smallest) smallest = load
+    all_loads += load
+    printf "L%d %d mA%s\n", phase, load, outlets[phase] > "expected"
+  }
+
+  percent = int((largest - smallest) * 300 / all_loads)
+  imbalance = largest > smallest && percent == 0 ? "<1" : percent
+  printf "\nImbalance: %s%%\nAccepted samples: %d\n", imbalance, accepted > "expected"
+}' > dump
+
+"$PROGRAM" --tolerance 50 dump > report 2> discards
+tr -s ' ' < report | diff expected -
+diff expected_discards discards
