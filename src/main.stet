@@ -19,6 +19,10 @@ Options is cli.Cli { dump as "DUMP", tolerance as "-t --tolerance MILLIAMPS" }
 fn read_chip(options: Options) -> Outcome {
   // The driver gets all of the dump that the user named, and nothing else.
   claim before io.reader_or_stdin(path) { path == options.dump.path() }
+  claim before io.Reader.read_all(reader, _) {
+    any io.reader_or_stdin(_) returned opened { identical(reader, opened) }
+  }
+
   claim before Chip.open(dump) {
     last io.Reader.read_all returned contents and dump == contents
   }
