@@ -19,5 +19,5 @@
 - Outlets and samples are numbered from 1, in the order of the registers and of the dump. Discarded samples have numbers too.
 - A phase's total may be any amount above its outlets' sum, and a phase with no outlets still counts in the imbalance.
 - A discard's message names only the first phase that's over.
-- Damage anywhere refuses the whole dump. Only the first damage is reported, and no discards are. A missing register is reported at the line where its sample or the setup begins.
+- Damage anywhere refuses the whole dump. Only the first damage that's found is reported, and no discards are. Within the setup or one sample, that needn't be on the earliest line: an unreadable line or a repeated register is found first, then a register that's missing or out of range, and then one that doesn't belong. A missing register is reported at the line where its sample or the setup begins.
 - A dump has no end marker, so one that's cut off exactly between two samples reads as a shorter dump.

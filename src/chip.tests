@@ -166,6 +166,13 @@ test "of damage in several samples, the earliest is reported" {
   expect damage_in(two_outlets + stray + bad_value) == "6: register 0302 doesn't belong here"
 }
 
+test "within a sample, a bad line is found first, then a missing register, then a stray one" {
+  start = two_outlets + "sample\n0302: 0001\n0200: 0001 0002 0003\n"
+  expect damage_in(start + "0300: 004") == "6: register 0300 needs four hex digits"
+  expect damage_in(start + "0300: 0004") == "3: register 0301 (an outlet's current) is missing"
+  expect damage_in(start + "0300: 0004 0005") == "4: register 0302 doesn't belong here"
+}
+
 // Returns none if the driver finds damage.
 fn read_by_driver(dump: [u8]) -> Contents? {
   contents_of(dump) catch _ { return none }
