@@ -35,13 +35,27 @@ A dump is text, like [examples/rack.dump](examples/rack.dump). A line such as `0
 Registers have 16 bits, so the most that one reads is 65,535 mA. A dump is damaged if a register is missing, out of range, out of place or given twice. The whole dump is held in memory, and 100 MB of it takes about a second.
 
 ## What's proved
-These hold for whatever the driver returns.
-- A sample is accepted exactly when each phase's outlets add up to no more than its total plus the tolerance.
-- The loads and the count come from all of the accepted samples, and from no discarded one. There are figures to report exactly when a sample was accepted.
-- Each outlet is listed once, under the phase that the driver gave for it, and under no other.
-- The imbalance follows the formula above, and counts as zero exactly when the three loads are equal.
-- Reading the samples fails exactly when the driver reports damage in one.
+The proofs start from the options as they were parsed and from the driver's answers, and hold whatever those are. They end at the text that's handed over to be printed.
+- A sample is accepted exactly when each phase's outlets add up to no more than its total plus the tolerance that you gave.
+- The report's loads and count come from all of the accepted samples, and from no discarded one.
+- Each outlet is listed once, in the row of the phase that the driver gave for it, and in no other. Each row has its own phase's name and load. Laying the rows out as a table is only tested.
+- The imbalance that's printed follows the formula above. It reads `0%` exactly when the three loads are equal, and `<1%` exactly when they differ and it rounds down to 0.
+- The discards are exactly the samples that weren't accepted. Each gets one message, in order, made from its own number, the first phase that's over, and that phase's sum and total. Putting those into words is only tested.
+- The driver is given the whole dump that you named. If it reports damage anywhere, there's no report and no discard is explained.
+- If it reports none, and a sample is accepted, the command tries to write the report, once. Nothing else goes to standard output, apart from what the option parser prints, such as the help.
+- Once the options are parsed, the exit code is 0 exactly when the report was written, and 1, 2 and 3 mean what's said above.
 
-That the driver gives one current for each outlet is checked on every sample, and the program stops if it doesn't.
+These are about runs that finish. It isn't proved that the program can't panic or run out of memory.
 
-The C code in driver/ and src/chip.c is only tested, so reading the registers and finding damage are too. It runs in a sandbox, with no access to your files or the network. Also only tested are the options, the exit codes, the messages, and turning the proved figures into text, including `0%` and `<1%`.
+## What's checked as it runs
+That the driver gives one current for each outlet is checked on every sample, and the program stops if it doesn't. The driver runs in a sandbox, with no access to your files or the network.
+
+## What's only tested
+Nothing is proved about the C code in driver/ and src/chip.c, so reading the registers and finding damage are only tested.
+- Strips of every size from 1 to 256 outlets, with irregular wirings and currents, have to read back exactly.
+- On a small dump with any one byte changed, added or lost, and on larger ones with lines changed, the driver has to agree with a plain reader, src/plain_reader.tests.
+- test/sanitizers.sh runs 100,000 mutated dumps through driver/ under the address and undefined-behavior sanitizers. It doesn't cover src/chip.c, and it's skipped where the C compiler has no sanitizers.
+
+Also only tested are parsing the options, the wording of messages, the table's layout and the order of the outlets in a row. src/main.tests compares all that the command prints for a sound dump with a model, on small strips and on those of 24 to 48 outlets. test/large.sh runs the built program on two dumps of 80,000 samples or more.
+
+To check it all, run `stet prove --thorough`, and then `stet test --thorough --scripts`.
