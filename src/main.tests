@@ -1,5 +1,4 @@
 // These tests run the real main, and the real C driver, on a simulated machine.
-import arrays
 import random { Rng }
 import server/scenarios { CommandResult, run_command, start_command }
 import ./helpers { dump_of, irregular_wiring }
@@ -181,7 +180,7 @@ test "the command matches a simple model" (
 ) with scenarios {
   samples = readings.map(reading => Sample {
     outlets: reading.outlets.map(outlet => u16(outlet)),
-    totals: arrays.map(reading.totals, total => u16(total)),
+    totals: [reading.totals[0], reading.totals[1], reading.totals[2]],
   })
 
   expect_as_modeled(wiring, samples, tolerance)
@@ -218,7 +217,8 @@ test "the command matches the model on a strip of real size" (seed: Int, outlet_
   base = 1000 + rng.below(15_000)
   variation = [1, 3, base / 30, 16_000][rng.below(4)]
   samples = List.filled_by(1 + rng.below(8), _ => {
-    totals = arrays.map([base; 3], load => u16(load + rng.below(variation)))
+    var totals: [u16; 3] = [0; 3]
+    for edit total in totals { total = u16(base + rng.below(variation)) }
     borderline_sample(edit rng, wiring, totals, tolerance)
   })
 
