@@ -51,6 +51,14 @@ test "a discarded sample is explained, and leaves the report as it was" with sce
   })
 }
 
+test "a comment doesn't hide the samples after it, where lines end with CR alone" with scenarios {
+  capture = ("# the second capture\n" + close + close).replace("\n", "\r")
+  with_tool(() => {
+    result = run_command("-t 10 -", input: setup + close + capture)
+    expect result.exit_code == 0 and result.stdout.ends_with("\nAccepted samples: 3\n")
+  })
+}
+
 test "with no accepted sample there's no report" with scenarios {
   with_tool(() => {
     expect run_command("-", input: setup) == refusal(1, "the dump has no samples")
