@@ -130,6 +130,40 @@ test "on a strip of any size, each outlet keeps its own phase and its own curren
   expect samples_in(dump) == samples
 }
 
+table LineEnd | text: Str {
+  lf          | "\n"
+  cr_lf       | "\r\n"
+  cr          | "\r"
+}
+
+// What comes between one line's last word and the next line's first.
+data Gap { comment: Text?, end: LineEnd, spare_line: (Text, LineEnd)? }
+
+fn comment_of(words: Str) -> Text { "#" + words.replace("\n", "").replace("\r", "") }
+
+fn Gap.text(self) -> Text {
+  var text = (@comment.map(words => comment_of(words)) else "") + @end.text
+  if @spare_line is some((words, end)) { text.add(comment_of(words) + end.text) }
+  text
+}
+
+test "whatever its comments and line ends, a dump gives every sample that was written" (
+  seed: Int,
+  gaps: [Gap; 11],
+) {
+  var rng = random.new(seed), dump = ""
+  wiring = irregular_wiring(edit rng, 4)
+  samples = List.filled_by(3, _ => arbitrary_sample(edit rng, 4))
+  for at, line in dump_of(wiring, samples).lines() { dump.add(line + gaps[at].text()) }
+
+  expect contents_of(dump) == Contents { wiring, samples }
+}
+
+test "each kind of line end counts as one line" {
+  dump = "# rack 7\n\n{two_outlets}\n{one_sample}?\n".replace("\n", each(LineEnd.all).text)
+  expect damage_in(dump) == "9: expected an address such as 0100: or just the word sample"
+}
+
 test "every value that a register can hold comes through" {
   var samples = List<Sample>()
   for high in 0..256 {

@@ -13,8 +13,8 @@ fn four_digits(word: [u8]) -> u16? {
 // Returns the registers of the setup, and then those of each sample.
 fn blocks_in(dump: [u8]) -> List<Registers>? {
   var blocks: List<Registers> = [Map()]
-  for line in dump.split('\n') {
-    spaced = line.cut('#').0.replace("\t", " ").replace("\r", " ")
+  for line in dump.replace("\r", "\n").split('\n') {
+    spaced = line.cut('#').0.replace("\t", " ")
     words = spaced.split(' ').filter(word => not word.is_empty())
     if words.is_empty() { continue }
 
