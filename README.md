@@ -22,7 +22,7 @@ Build it with `stet build`, which needs a C compiler. That writes tmp/main, and 
 It exits with 0 if it printed a report, 1 if no sample was accepted, 2 for a wrong option or a dump that's unreadable or damaged, and 3 if the report couldn't be written.
 
 ## The dump
-A dump is text, like [examples/rack.dump](examples/rack.dump). A line such as `0200: 1068 0E10` gives values to the registers from that address up. Every number has exactly four hex digits, and `#` starts a comment. The setup comes first, and a line that says `sample` starts each sample.
+A dump is text, like [examples/rack.dump](examples/rack.dump). A line such as `0200: 1068 0E10` gives values to the registers from that address up. Every number has exactly four hex digits, and `#` starts a comment. A line ends with LF, CR LF or CR. The setup comes first, and a line that says `sample` starts each sample.
 
 | In | Register | Holds |
 |-|-|-|
@@ -52,7 +52,7 @@ That the driver gives one current for each outlet is checked on every sample, an
 
 ## What's only tested
 Nothing is proved about the C code in driver/ and src/chip.c, so reading the registers and finding damage are only tested.
-- Strips of every size from 1 to 256 outlets, with irregular wirings and currents, have to read back exactly.
+- Strips of every size from 1 to 256 outlets, with irregular wirings and currents, have to read back exactly. So do dumps with any mix of comments and line ends.
 - On a small dump with any one byte changed, added or lost, and on larger ones with lines changed, the driver has to agree with a plain reader, src/plain_reader.tests.
 - test/sanitizers.sh runs 100,000 mutated dumps through driver/ under the address and undefined-behavior sanitizers. It doesn't cover src/chip.c, and it's skipped where the C compiler has no sanitizers.
 

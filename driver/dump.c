@@ -17,19 +17,23 @@ static int refuse(dump_error *error, size_t line, const char *format, ...) {
   return 0;
 }
 
-static int is_blank(unsigned char c) { return c == ' ' || c == '\t' || c == '\r'; }
+static int is_blank(unsigned char c) { return c == ' ' || c == '\t'; }
+
+static int is_line_end(unsigned char c) { return c == '\n' || c == '\r'; }
 
 static size_t size_of(span text) { return (size_t)(text.end - text.at); }
 
-/* Returns the next line, without its comment. */
+/* Returns the next line, without its comment. A line ends with LF, CR LF or CR. */
 static span next_line(dump_reader *reader) {
-  const unsigned char *newline = memchr(reader->at, '\n', (size_t)(reader->end - reader->at));
   const unsigned char *comment;
   span line;
 
-  line.at = reader->at;
-  line.end = newline ? newline : reader->end;
-  reader->at = newline ? newline + 1 : reader->end;
+  line.at = line.end = reader->at;
+  while (line.end < reader->end && !is_line_end(*line.end)) line.end++;
+
+  reader->at = line.end;
+  if (reader->at < reader->end && *reader->at == '\r') reader->at++;
+  if (reader->at < reader->end && *reader->at == '\n') reader->at++;
   reader->line++;
 
   comment = memchr(line.at, '#', size_of(line));

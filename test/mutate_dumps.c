@@ -93,7 +93,10 @@ static void mutate(void) {
 
 static void check_error(const dump_error *error) {
   size_t line_count = 1;
-  for (size_t at = 0; at < dump_size; at++) line_count += dump[at] == '\n';
+  for (size_t at = 0; at < dump_size; at++) {
+    int is_after_cr = at > 0 && dump[at - 1] == '\r';
+    line_count += dump[at] == '\r' || (dump[at] == '\n' && !is_after_cr);
+  }
   CHECK(error->line >= 1 && error->line <= line_count);
   CHECK(strlen(error->message) > 0 && strlen(error->message) < sizeof error->message - 1);
 }
