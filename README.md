@@ -43,7 +43,7 @@ The proofs start from the options as they were parsed and from the driver's answ
 - The discards are exactly the samples that weren't accepted. Each gets one message, in order, made from its own number, the first phase that's over, and that phase's sum and total. Putting those into words is only tested.
 - The driver is given the whole dump that you named. If it reports damage anywhere, there's no report and no discard is explained.
 - If it reports none, and a sample is accepted, the command tries to write the report, once. Nothing else goes to standard output, apart from what the option parser prints, such as the help.
-- Once the options are parsed, the exit code is 0 exactly when the report was written, and 1, 2 and 3 mean what's said above.
+- Once the options are parsed, the exit code is 0 exactly when the report was written, and 1, 2 and 3 mean what's said above. Besides the discards, standard error gets one message if the code isn't 0, and none if it is.
 
 These are about runs that finish. It isn't proved that the program can't panic or run out of memory.
 

@@ -48,7 +48,8 @@ fn explain(discard: Discard, tolerance: Tolerance) -> Text {
 
 // These stay out of the report, so that it's the same as if the samples had never been taken.
 fn print_discards(discards: [Discard], tolerance: Tolerance) {
-  // Each discard gets one line, in order.
+  // Each discard gets one line, in order, and nothing else is printed.
+  claim never uses Log except [io.print_error]
   claim io.print_error.calls.size == discards.size
   claim before io.print_error(line) {
     discards.get(io.print_error.calls.size) is some(discard) and line == explain(discard, tolerance)
@@ -66,6 +67,12 @@ fn main() -> u8 {
   // Nothing but the help or one report goes to standard output.
   claim never uses Stdout except [io.write_stdout, cli.read, cli.report]
   claim io.write_stdout.calls.size <= 1
+
+  // Besides the discards, standard error gets one message if the command fails, and else nothing.
+  claim never uses Log except [print_discards, io.report, cli.report]
+  claim if cli.read<Options> returned _ {
+    io.report.calls.size == if result == 0 { 0 } else { 1 }
+  }
 
   // The chip is read once, with the user's options.
   claim read_chip.calls.size <= 1

@@ -78,6 +78,13 @@ test "a missing or damaged dump gives no report" with scenarios {
   })
 }
 
+test "damage after a discarded sample is all that's reported" with scenarios {
+  with_tool(() => {
+    expect run_command("-t 10 -", input: setup + glitch + close + "sample\n")
+      == refusal(2, "line 9: register 0200 (a phase's total) is missing")
+  })
+}
+
 test "a tolerance must be a whole number that isn't negative" with scenarios {
   tolerance = each("-1", "1.5", "lots", "9223372036854775808")
   with_tool(() => {
