@@ -61,7 +61,7 @@ test "a value has exactly four hex digits" {
 }
 
 test "any other line is refused" {
-  line = each("0000 4D33", "000: 4D33", ":", "samples", "sample 1", "\0")
+  line = each("0000 4D33", "000: 4D33", ":", "samples", "sample 1", "\0", "\u{feff}0000: 4D33")
   expect damage_in(line) == "1: expected an address such as 0100: or just the word sample"
 }
 
@@ -101,6 +101,12 @@ test "a damaged chip stays damaged" {
 test "a dump that's cut off inside a sample is refused" {
   kept = each(1..one_sample.size - 1)
   expect damage_in(two_outlets + one_sample + one_sample[..kept]) != "nothing"
+}
+
+test "a dump that's cut off anywhere between two samples reads as a shorter one" {
+  between = "  # the last outlet\n\n# a minute later\n"
+  kept = each(0..=between.size)
+  expect samples_in(two_outlets + one_sample.trim_end() + between[..kept]).size == 1
 }
 
 test "any readings come through unchanged" (readings: List<([u16; 2], [u16; 3])>) {

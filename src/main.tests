@@ -240,6 +240,16 @@ test "the command matches the model on a strip of real size" (seed: Int, outlet_
   expect_as_modeled(wiring, samples, tolerance)
 }
 
+test "the imbalance is that of the printed loads, and not of any one sample" with scenarios {
+  (first, second): ([u16; 3], [u16; 3]) =
+    each(([3000, 1000, 2000], [1000, 3000, 2000]), ([1000, 1000, 1001], [1000, 1000, 1000]))
+  samples = [first, second].map(totals => Sample { outlets: [0], totals })
+  with_tool(() => {
+    result = run_command("-", input: dump_of([:l1], samples))
+    expect result.stdout.ends_with("\nImbalance: 0%\nAccepted samples: 2\n")
+  })
+}
+
 test "the command matches the model on either side of 0% and of 1%" with scenarios {
   third = each(9899, 9900, 9901, 9999, 10_000, 10_001, 10_100, 10_101)
   expect_as_modeled([:l1], [Sample { outlets: [0], totals: [10_000, 10_000, u16(third)] }], 0)
