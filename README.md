@@ -19,7 +19,7 @@ Build it with `stet build`, which needs a C compiler. That writes tmp/main, and 
 - The imbalance is the largest load minus the smallest, times 100, divided by their mean and rounded down. `0%` means that the loads are equal, and a difference that would round down to 0 is shown as `<1%`.
 - Discards are explained on standard error, and are no part of the report.
 
-It exits with 0 if it printed a report, 1 if no sample was accepted, 2 for a wrong option or a dump that's unreadable or damaged, and 3 if the report couldn't be written.
+It exits with 0 if it printed a report, 1 if no sample was accepted, 2 for a wrong option or a dump that's unreadable or damaged, and 3 if the report couldn't be written. If memory runs out or the driver crashes, it stops with 101 or 102.
 
 ## The dump
 A dump is text, like [examples/rack.dump](examples/rack.dump). A line such as `0200: 1068 0E10` gives values to the registers from that address up. Every number has exactly four hex digits, and `#` starts a comment. A line ends with LF, CR LF or CR. The setup comes first, and a line that says `sample` starts each sample.
@@ -32,7 +32,7 @@ A dump is text, like [examples/rack.dump](examples/rack.dump). A line such as `0
 | each sample | 0200 to 0202 | the totals of L1, L2 and L3, in milliamps |
 | each sample | 0300 and up | each outlet's milliamps |
 
-Registers have 16 bits, so the most that one reads is 65,535 mA. A dump is damaged if a register is missing, out of range, out of place or given twice. The whole dump is held in memory, and 100 MB of it takes about a second.
+Registers have 16 bits, so the most that one reads is 65,535 mA. A dump is damaged if a register is missing, out of range, out of place or given twice. A run needs about twice the dump's size in memory. 100 MB takes about a second with 256 outlets, and 10 seconds with one, since that's many more samples.
 
 ## What's proved
 The proofs start from the options as they were parsed and from the driver's answers, and hold whatever those are. They end at the text that's handed over to be printed.
