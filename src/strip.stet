@@ -60,6 +60,18 @@ fn Sample.outlet_sum(self, phase: Phase, wiring: [Phase]) -> Int {
   sum
 }
 
+// What a phase draws in one sample: its total, or its outlets' sum if that's higher.
+pub spec fn draw_of(phase: Phase, sample: Sample, wiring: [Phase]) -> Int {
+  max(Int(sample.totals[Int(phase)]), drawn_on(phase, wiring, sample.outlets))
+}
+
+pub fn Sample.draw(self, phase: Phase, wiring: [Phase]) -> Int {
+  require @outlets.size == wiring.size
+  claim result == draw_of(phase, self, wiring)
+
+  max(Int(@totals[Int(phase)]), @outlet_sum(phase, wiring))
+}
+
 // Returns the first phase that rules this sample out, or none if the sample is acceptable.
 pub fn Sample.first_excess(self, wiring: [Phase], tolerance: Tolerance) -> Excess? {
   require @outlets.size == wiring.size
