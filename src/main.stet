@@ -1,8 +1,9 @@
-// phase-readout [--tolerance MILLIAMPS] DUMP
+// phase-readout [--tolerance MILLIAMPS] [--limit MILLIAMPS] DUMP
 
 import cli
 import io
 import system
+import ./capacity { Milliamps }
 import ./chip { Chip, DamagedDump }
 import ./report { Report }
 import ./sampling { Discard, Outcome, are_discards_of, samples_given }
@@ -10,11 +11,14 @@ import ./strip { Tolerance, is_acceptable }
 
 // Shows how evenly a power strip's three phases are loaded.
 data Options {
-  dump: cli.FileOrDash,      // the metering chip's register dump, or - for standard input
+  dump: cli.FileOrDash,  // the metering chip's register dump, or - for standard input
   tolerance: Tolerance = 0,  // how far a phase's outlets may exceed its total
+  limit: Milliamps?,  // the most that one phase may carry: show its peak, headroom and idle outlets
 }
 
-Options is cli.Cli { dump as "DUMP", tolerance as "-t --tolerance MILLIAMPS" }
+Options is cli.Cli {
+  dump as "DUMP", tolerance as "-t --tolerance MILLIAMPS", limit as "--limit MILLIAMPS"
+}
 
 fn read_chip(options: Options) -> Outcome {
   // The driver gets all of the dump that the user named, and nothing else.
@@ -83,11 +87,13 @@ fn main() -> u8 {
   // A damaged dump never gives a report.
   claim before io.write_stdout(_) { is_read_to_end() }
 
-  // The report is of the samples that are acceptable under the tolerance that the user gave.
+  // The report is of the samples that are acceptable under the tolerance that the user gave, and
+  // is for the user's limit.
   claim before io.write_stdout(printed) {
     any cli.read<Options>(_, _, _, _, _) returned options {
-      any Report.of(tally) returned some(report) {
+      any Report.of(tally, limit) returned some(report) {
         printed == report.to_text().bytes
+          and limit == options.limit
           and last Chip.wiring returned wiring
           and tally.wiring == wiring
           and tally.accepted
@@ -136,7 +142,7 @@ fn main() -> u8 {
   }
 
   print_discards(outcome.discards, options.tolerance)
-  report = Report.of(outcome.tally) else {
+  report = Report.of(outcome.tally, options.limit) else {
     if outcome.discards.is_empty() {
       return io.report(1, "phase-readout: the dump has no samples")
     }

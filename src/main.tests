@@ -254,3 +254,54 @@ test "the command matches the model on either side of 0% and of 1%" with scenari
   third = each(9899, 9900, 9901, 9999, 10_000, 10_001, 10_100, 10_101)
   expect_as_modeled([:l1], [Sample { outlets: [0], totals: [10_000, 10_000, u16(third)] }], 0)
 }
+
+test "a limit shows each phase's peak, headroom and idle outlets" with scenarios {
+  // The second sample is discarded. It has L3's highest total, and uses outlets 4 and 6.
+  dump = dump_of(
+    [:l1, :l1, :l2, :l2, :l3, :l3, :l2],
+    [
+      Sample { outlets: [2200, 2040, 3600, 0, 5000, 0, 0], totals: [4200, 3600, 5000] },
+      Sample { outlets: [2200, 2000, 3000, 600, 8000, 1000, 0], totals: [4200, 100, 9000] },
+      Sample { outlets: [4100, 0, 5100, 0, 3000, 0, 0], totals: [4100, 5100, 3000] },
+    ],
+  )
+  with_tool(() => {
+    result = run_command("--tolerance 50 --limit 5000 -", input: dump)
+    expect result.exit_code == 0 and result.stderr.contains("sample 2 discarded")
+    expect result.stdout == """
+      Phase     Load  Outlets
+      L1     4150 mA  1 2
+      L2     4350 mA  3 4 7
+      L3     4000 mA  5 6
+
+      Imbalance: 8%
+      Accepted samples: 2
+
+      L1: peak 4240 mA, headroom 760 mA, idle outlets none
+      L2: peak 5100 mA, over by 100 mA, idle outlets 4 7
+      L3: peak 5000 mA, headroom 0 mA, idle outlets 6
+
+      """
+  })
+}
+
+test "a limit can be from 1 to 65535" with scenarios {
+  (limit, margin) = each((1, "over by 899"), (65_535, "headroom 64635"))
+  with_tool(() => {
+    result = run_command("-t 10 --limit {limit} strip")
+    expect result.exit_code == 0
+    expect result.stdout.ends_with("\nL3: peak 900 mA, {margin} mA, idle outlets none\n")
+  })
+}
+
+fn expect_wrong_option(arguments: Str, option: Str) {
+  with_tool(() => {
+    result = run_command("-t 10 {arguments} strip")
+    expect result.exit_code == 2 and result.stdout == "" and result.stderr.contains(option)
+  })
+}
+
+test "any other limit is refused" with scenarios {
+  limit = each("0", "65536", "-1", "1.5", "5A", "", "9223372036854775808")
+  expect_wrong_option("--limit={limit}", "--limit")
+}

@@ -1,6 +1,7 @@
 // What the technician reads. It's made from a Tally alone, so no discarded sample can reach it.
 
 import unicode
+import ./capacity { Capacity, Milliamps }
 import ./imbalance { Imbalance }
 import ./strip { Phase }
 import ./tally { Tally }
@@ -11,6 +12,7 @@ pub type Report {
   outlets: [List<Int>; 3],
   imbalance: Imbalance,
   sample_count: Int,
+  capacities: [Capacity; 3]?,  // none unless there's a limit
 }
 
 spec fn times_wired(number: Int, phase: Phase, wiring: [Phase]) -> Int {
@@ -32,7 +34,7 @@ fn outlets_on(phase: Phase, wiring: [Phase]) -> List<Int> {
 }
 
 // Returns none if no sample was accepted.
-pub fn Report.of(tally: Tally) -> Report? {
+pub fn Report.of(tally: Tally, limit: Milliamps? = none) -> Report? {
   claim (result is none) == tally.accepted.is_empty()
   claim if result is some(report) {
     report.loads == tally.loads()
@@ -48,13 +50,32 @@ pub fn Report.of(tally: Tally) -> Report? {
     }
   }
 
+  claim if result is some(report) {
+    if limit is some(most) {
+      report.capacities == capacity.of_each_phase(tally, most)
+    } else {
+      report.capacities is none
+    }
+  }
+
   loads = try tally.loads()
   outlets = [
     outlets_on(:l1, tally.wiring),
     outlets_on(:l2, tally.wiring),
     outlets_on(:l3, tally.wiring),
   ]
-  Report { loads, outlets, imbalance: Imbalance.of(loads), sample_count: tally.count }
+  capacities = limit.map(most => capacity.of_each_phase(tally, most))
+  Report { loads, outlets, imbalance: Imbalance.of(loads), sample_count: tally.count, capacities }
+}
+
+fn outlet_list(numbers: [Int]) -> Text {
+  claim if numbers.is_empty() {
+    result == "none"
+  } else {
+    result == numbers.map(number => "{number}").join(" ")
+  }
+
+  if numbers.is_empty() { "none" } else { numbers.map(number => "{number}").join(" ") }
 }
 
 // The cells of a phase's row in the table.
@@ -67,9 +88,18 @@ fn Report.row(self, phase: Phase) -> List<Text> {
     result[2] == @outlets[Int(phase)].map(number => "{number}").join(" ")
   }
 
-  numbers = @outlets[Int(phase)].map(number => "{number}")
-  listed = if numbers.is_empty() { "none" } else { numbers.join(" ") }
-  [phase.label, "{@loads[Int(phase)]} mA", listed]
+  [phase.label, "{@loads[Int(phase)]} mA", outlet_list(@outlets[Int(phase)])]
+}
+
+fn capacity_line(phase: Phase, room: Capacity) -> Text {
+  margin = if room.headroom < 0 { "over by" } else { "headroom" }
+  "{phase.label}: peak {room.peak} mA, {margin} {room.headroom.abs()} mA,"
+    + " idle outlets {outlet_list(room.idle_outlets)}\n"
+}
+
+fn Report.capacity_section(self) -> Text {
+  capacities = @capacities else return ""
+  "\n" + Phase.all.map(phase => capacity_line(phase, capacities[Int(phase)])).join("")
 }
 
 pub fn Report.to_text(self) -> Text {
@@ -78,10 +108,13 @@ pub fn Report.to_text(self) -> Text {
       and rows[1] == @row(:l1)
       and rows[2] == @row(:l2)
       and rows[3] == @row(:l3)
-      and result == "{table}\nImbalance: {@imbalance}\nAccepted samples: {@sample_count}\n"
+      and result
+        == "{table}\nImbalance: {@imbalance}\nAccepted samples: {@sample_count}\n"
+          + @capacity_section()
   }
 
   rows: List<List<Text>> = [["Phase", "Load", "Outlets"], @row(:l1), @row(:l2), @row(:l3)]
   unicode.format_table(rows, [:left, :right])
     + "\nImbalance: {@imbalance}\nAccepted samples: {@sample_count}\n"
+    + @capacity_section()
 }
