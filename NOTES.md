@@ -1,7 +1,7 @@
 # Notes
 
 ## Open questions
-**What should a second `--add` do?** The ticket doesn't say. A repeated `--tolerance` or `--limit` takes its last value, but for `--add 1500 --add 800` that would print a plan that leaves out the 1500 mA device. So it's refused, with exit code 2. The alternative is to join the lists.
+**What should a second `--add` do?** The ticket doesn't say. A repeated `--tolerance` or `--limit` takes its last value, but for `--add 1500 --add 800` that would print a plan that leaves out the 1500 mA device. So the lists are joined in order, and may have 12 devices in all. The alternative is to refuse a second `--add`.
 
 ## Rules that must always hold
 1. A sample is accepted exactly when, on each phase, the outlets add up to no more than the phase's total plus the tolerance.

@@ -1,24 +1,37 @@
-// phase-readout [--tolerance MILLIAMPS] [--limit MILLIAMPS] DUMP
+// phase-readout [--tolerance MILLIAMPS] [--limit MILLIAMPS [--add LIST]] DUMP
 
 import cli
 import io
 import system
 import ./capacity { Milliamps }
 import ./chip { Chip, DamagedDump }
+import ./equipment { Equipment, max_devices }
 import ./report { Report }
 import ./sampling { Discard, Outcome, are_discards_of, samples_given }
 import ./strip { Tolerance, is_acceptable }
 
-// Shows how evenly a power strip's three phases are loaded.
+// The lists of a repeated --add are joined, since keeping only the last would lose devices.
+type Additions = List<Equipment>
+  where it.flat_map(list => list.devices).size <= max_devices, "takes at most 12 devices in all"
+
+// Shows how evenly a power strip's three phases are loaded, and where new equipment can go.
 data Options {
-  dump: cli.FileOrDash,  // the metering chip's register dump, or - for standard input
+  dump: cli.FileOrDash,      // the metering chip's register dump, or - for standard input
   tolerance: Tolerance = 0,  // how far a phase's outlets may exceed its total
-  limit: Milliamps?,  // the most that one phase may carry: show its peak, headroom and idle outlets
-}
+  // the most that any one phase may carry, from 1 to 65535. Shows peaks, headroom and idle outlets
+  limit: Milliamps?,
+  // the milliamps of 1 to 12 new devices, as in 1500,800,800. Says where they go, and needs --limit
+  add: Additions,
+} where add.is_empty() or limit is not none, "--add needs --limit"
 
 Options is cli.Cli {
-  dump as "DUMP", tolerance as "-t --tolerance MILLIAMPS", limit as "--limit MILLIAMPS"
+  dump as "DUMP",
+  tolerance as "-t --tolerance MILLIAMPS",
+  limit as "--limit MILLIAMPS",
+  add as "--add LIST"
 }
+
+fn Options.devices(self) -> List<Milliamps> { @add.flat_map(list => list.devices) }
 
 fn read_chip(options: Options) -> Outcome {
   // The driver gets all of the dump that the user named, and nothing else.
@@ -72,10 +85,10 @@ fn main() -> u8 {
   claim never uses Stdout except [io.write_stdout, cli.read, cli.report]
   claim io.write_stdout.calls.size <= 1
 
-  // Besides the discards, standard error gets one message if the command fails, and else nothing.
+  // Besides the discards, standard error gets one message if there's no report, and else nothing.
   claim never uses Log except [print_discards, io.report, cli.report]
   claim if cli.read<Options> returned _ {
-    io.report.calls.size == if result == 0 { 0 } else { 1 }
+    io.report.calls.size == if result == 0 or result == 4 { 0 } else { 1 }
   }
 
   // The chip is read once, with the user's options.
@@ -88,12 +101,13 @@ fn main() -> u8 {
   claim before io.write_stdout(_) { is_read_to_end() }
 
   // The report is of the samples that are acceptable under the tolerance that the user gave, and
-  // is for the user's limit.
+  // is for the user's limit and devices.
   claim before io.write_stdout(printed) {
     any cli.read<Options>(_, _, _, _, _) returned options {
-      any Report.of(tally, limit) returned some(report) {
+      any Report.of(tally, limit, devices) returned some(report) {
         printed == report.to_text().bytes
           and limit == options.limit
+          and devices == options.devices()
           and last Chip.wiring returned wiring
           and tally.wiring == wiring
           and tally.accepted
@@ -116,7 +130,7 @@ fn main() -> u8 {
     every Chip.wiring(_) returned wiring {
       if is_read_to_end() {
         if samples_given().any(sample => is_acceptable(sample, wiring, options.tolerance)) {
-          result == 0 or result == 3
+          result == 0 or result == 3 or result == 4
         } else {
           result == 1
         }
@@ -126,10 +140,14 @@ fn main() -> u8 {
 
   // Once the options are read, the exit code says what happened.
   claim after cli.read<Options>(_, _, _, _, _) returned _ {
-    (result == 0) == (io.write_stdout returned _)
+    (result == 0 or result == 4) == (io.write_stdout returned _)
       and (result == 2) == (read_chip failed _)
       and (result == 3) == (io.write_stdout failed _)
       and (result == 2 or is_read_to_end())
+  }
+
+  claim after io.write_stdout(_) returned _ {
+    last Report.of returned some(report) and (result == 4) == (report.plan == :no_room)
   }
 
   options = cli.read<Options>("phase-readout") catch e { return cli.report(e) }
@@ -142,7 +160,7 @@ fn main() -> u8 {
   }
 
   print_discards(outcome.discards, options.tolerance)
-  report = Report.of(outcome.tally, options.limit) else {
+  report = Report.of(outcome.tally, options.limit, options.devices()) else {
     if outcome.discards.is_empty() {
       return io.report(1, "phase-readout: the dump has no samples")
     }
@@ -154,5 +172,5 @@ fn main() -> u8 {
     return io.report(3, "phase-readout: the report was lost: {e}")
   }
 
-  0
+  if report.plan == :no_room { 4 } else { 0 }
 }

@@ -6,6 +6,7 @@ import ./strip { Phase, Sample }
 
 const readme: Str = embed "../README.md"
 const rack_dump: Str = embed "../examples/rack.dump"
+const spare_dump: Str = embed "../examples/spare.dump"
 
 const setup = "0000: 4D33 0004\n0100: 0001 0002 0003 0001\n"
 
@@ -304,4 +305,217 @@ fn expect_wrong_option(arguments: Str, option: Str) {
 test "any other limit is refused" with scenarios {
   limit = each("0", "65536", "-1", "1.5", "5A", "", "9223372036854775808")
   expect_wrong_option("--limit={limit}", "--limit")
+}
+
+test "a device avoids the lightest phase if its peak leaves no room" with scenarios {
+  stdout = """
+    Phase     Load  Outlets
+    L1     9000 mA  1 4
+    L2     8500 mA  2 5
+    L3     4200 mA  3 6
+
+    Imbalance: 66%
+    Accepted samples: 3
+
+    L1: peak 9000 mA, headroom 1000 mA, idle outlets 4
+    L2: peak 8500 mA, headroom 1500 mA, idle outlets 5
+    L3: peak 8600 mA, headroom 1400 mA, idle outlets 6
+
+    Plug 1500 mA into outlet 5 on L2
+    Imbalance after: 75%
+
+    """
+  with_tool(() => {
+    expect run_command("--limit 10000 --add 1500 -", input: spare_dump) == CommandResult { stdout }
+  })
+}
+
+test "devices fill two phases exactly, while the third is over" with scenarios {
+  dump = """
+    0000: 4D33 000A
+    0100: 0001 0001 0001 0001 0002 0002 0002 0002 0003 0003
+    sample
+    0200: 0FA0 0FA0 2904
+    0300: 0FA0 0000 0000 0000 0FA0 0000 0000 0000 2904 0000
+
+    """
+  stdout = """
+    Phase      Load  Outlets
+    L1      4000 mA  1 2 3 4
+    L2      4000 mA  5 6 7 8
+    L3     10500 mA  9 10
+
+    Imbalance: 105%
+    Accepted samples: 1
+
+    L1: peak 4000 mA, headroom 6000 mA, idle outlets 2 3 4
+    L2: peak 4000 mA, headroom 6000 mA, idle outlets 6 7 8
+    L3: peak 10500 mA, over by 500 mA, idle outlets 10
+
+    Plug 3000 mA into outlet 2 on L1
+    Plug 3000 mA into outlet 3 on L1
+    Plug 2000 mA into outlet 6 on L2
+    Plug 2000 mA into outlet 7 on L2
+    Plug 2000 mA into outlet 8 on L2
+    Imbalance after: 4%
+
+    """
+  with_tool(() => {
+    expect run_command("--limit 10000 --add 3000,3000,2000,2000,2000 -", input: dump)
+      == CommandResult { stdout }
+  })
+}
+
+test "with no room for every device, none is placed and the exit code is 4" with scenarios {
+  dump = """
+    0000: 4D33 0005
+    0100: 0001 0001 0002 0003 0003
+    sample
+    0200: 07D0 03E8 1D4C
+    0300: 07D0 0000 03E8 1D4C 0000
+
+    """
+  stdout = """
+    Phase     Load  Outlets
+    L1     2000 mA  1 2
+    L2     1000 mA  3
+    L3     7500 mA  4 5
+
+    Imbalance: 185%
+    Accepted samples: 1
+
+    L1: peak 2000 mA, headroom 6000 mA, idle outlets 2
+    L2: peak 1000 mA, headroom 7000 mA, idle outlets none
+    L3: peak 7500 mA, headroom 500 mA, idle outlets 5
+
+    No room for this equipment
+
+    """
+  with_tool(() => {
+    expect run_command("--limit 8000 --add 600,600 -", input: dump)
+      == CommandResult { exit_code: 4, stdout }
+  })
+}
+
+test "a tie goes by the phases' numbers, and not the outlets'" with scenarios {
+  dump = """
+    0000: 4D33 0006
+    0100: 0003 0002 0001 0003 0002 0001
+    sample
+    0200: 0BB8 0BB8 0BB8
+    0300: 0BB8 0BB8 0BB8 0000 0000 0000
+
+    """
+  stdout = """
+    Phase     Load  Outlets
+    L1     3000 mA  3 6
+    L2     3000 mA  2 5
+    L3     3000 mA  1 4
+
+    Imbalance: 0%
+    Accepted samples: 1
+
+    L1: peak 3000 mA, headroom 13000 mA, idle outlets 6
+    L2: peak 3000 mA, headroom 13000 mA, idle outlets 5
+    L3: peak 3000 mA, headroom 13000 mA, idle outlets 4
+
+    Plug 1001 mA into outlet 6 on L1
+    Plug 1000 mA into outlet 5 on L2
+    Plug 1000 mA into outlet 4 on L3
+    Imbalance after: <1%
+
+    """
+  with_tool(() => {
+    expect run_command("--limit 16000 --add 1001,1000,1000 -", input: dump)
+      == CommandResult { stdout }
+  })
+}
+
+test "twelve devices get the most even plan" with scenarios {
+  idle = List.filled(18, u16(0))
+  devices = "2400,2400,1800,1800,1500,1200,900,900,700,500,400,200"
+  dump = dump_of(List.filled_by(24, outlet => Phase.all[outlet % 3]), [
+    Sample { outlets: [2100, 1500, 900, 1900, 1300, 800] + idle, totals: [4000, 2800, 1700] },
+    Sample { outlets: [2500, 1500, 1100, 1900, 1700, 800] + idle, totals: [4400, 3200, 1900] },
+  ])
+  stdout = """
+    Phase     Load  Outlets
+    L1     4200 mA  1 4 7 10 13 16 19 22
+    L2     3000 mA  2 5 8 11 14 17 20 23
+    L3     1800 mA  3 6 9 12 15 18 21 24
+
+    Imbalance: 80%
+    Accepted samples: 2
+
+    L1: peak 4400 mA, headroom 8400 mA, idle outlets 7 10 13 16 19 22
+    L2: peak 3200 mA, headroom 9600 mA, idle outlets 8 11 14 17 20 23
+    L3: peak 1900 mA, headroom 10900 mA, idle outlets 9 12 15 18 21 24
+
+    Plug 2400 mA into outlet 7 on L1
+    Plug 2400 mA into outlet 8 on L2
+    Plug 1800 mA into outlet 11 on L2
+    Plug 1800 mA into outlet 9 on L3
+    Plug 1500 mA into outlet 12 on L3
+    Plug 1200 mA into outlet 15 on L3
+    Plug 900 mA into outlet 10 on L1
+    Plug 900 mA into outlet 18 on L3
+    Plug 700 mA into outlet 14 on L2
+    Plug 500 mA into outlet 21 on L3
+    Plug 400 mA into outlet 13 on L1
+    Plug 200 mA into outlet 24 on L3
+    Imbalance after: 0%
+
+    """
+  with_tool(() => {
+    expect run_command("--limit 12800 --add {devices} -", input: dump) == CommandResult { stdout }
+  })
+}
+
+test "devices need a limit" with scenarios { expect_wrong_option("--add 1500", "--limit") }
+
+test "a list has 1 to 12 numbers from 1 to 65535, with only a comma between them" with scenarios {
+  thirteen = "100,".repeat(12) + "100"
+  list: Str = each(
+    "",
+    ",",
+    "1,",
+    ",1",
+    "1,,2",
+    "'1, 2'",
+    "1;2",
+    "0",
+    "5,0",
+    "65536",
+    "-1",
+    "+1",
+    "1.5",
+    "0x10",
+    "18446744073709551617",
+    thirteen,
+  )
+  expect_wrong_option("--limit 10000 --add={list}", "--add")
+}
+
+test "a repeated --add loses no device, and can't get past twelve" with scenarios {
+  with_tool(() => {
+    joined = run_command("--limit 20000 --add 1,800,5 -", input: spare_dump)
+    expect joined.exit_code == 0
+    expect run_command("--limit 20000 --add 1,0800 --add 5 -", input: spare_dump) == joined
+  })
+
+  expect_wrong_option("--limit 10000 --add 1,1,1,1,1,1 --add 1,1,1,1,1,1,1", "--add")
+}
+
+test "the other failures keep their exit codes where there's no room" with scenarios {
+  options = "-t 10 --limit 1 --add 65535"
+  with_tool(() => {
+    expect run_command("{options} strip").exit_code == 4
+    expect run_command("{options} -", input: setup) == refusal(1, "the dump has no samples")
+    expect run_command("{options} -", input: setup + close + "sample\n")
+      == refusal(2, "line 6: register 0200 (a phase's total) is missing")
+
+    process = start_command("{options} strip")
+    process.close_output()
+    expect process.wait_for_exit(1m) == 3
+  })
 }

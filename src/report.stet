@@ -3,6 +3,7 @@
 import unicode
 import ./capacity { Capacity, Milliamps }
 import ./imbalance { Imbalance }
+import ./plan { Placement, Plan }
 import ./strip { Phase }
 import ./tally { Tally }
 
@@ -13,6 +14,7 @@ pub type Report {
   imbalance: Imbalance,
   sample_count: Int,
   capacities: [Capacity; 3]?,  // none unless there's a limit
+  pub readonly plan: Plan?,    // none unless there are new devices too
 }
 
 spec fn times_wired(number: Int, phase: Phase, wiring: [Phase]) -> Int {
@@ -34,7 +36,7 @@ fn outlets_on(phase: Phase, wiring: [Phase]) -> List<Int> {
 }
 
 // Returns none if no sample was accepted.
-pub fn Report.of(tally: Tally, limit: Milliamps? = none) -> Report? {
+pub fn Report.of(tally: Tally, limit: Milliamps? = none, devices: [Milliamps] = []) -> Report? {
   claim (result is none) == tally.accepted.is_empty()
   claim if result is some(report) {
     report.loads == tally.loads()
@@ -58,6 +60,14 @@ pub fn Report.of(tally: Tally, limit: Milliamps? = none) -> Report? {
     }
   }
 
+  claim if result is some(report) {
+    if limit is some(most) and not devices.is_empty() {
+      report.plan == Plan.of(devices, report.loads, tally, most)
+    } else {
+      report.plan is none
+    }
+  }
+
   loads = try tally.loads()
   outlets = [
     outlets_on(:l1, tally.wiring),
@@ -65,7 +75,14 @@ pub fn Report.of(tally: Tally, limit: Milliamps? = none) -> Report? {
     outlets_on(:l3, tally.wiring),
   ]
   capacities = limit.map(most => capacity.of_each_phase(tally, most))
-  Report { loads, outlets, imbalance: Imbalance.of(loads), sample_count: tally.count, capacities }
+  plan: Plan? = if limit is some(most) and not devices.is_empty() {
+    Plan.of(devices, loads, tally, most)
+  } else {
+    none
+  }
+
+  imbalance = Imbalance.of(loads)
+  Report { loads, outlets, imbalance, sample_count: tally.count, capacities, plan }
 }
 
 fn outlet_list(numbers: [Int]) -> Text {
@@ -102,6 +119,19 @@ fn Report.capacity_section(self) -> Text {
   "\n" + Phase.all.map(phase => capacity_line(phase, capacities[Int(phase)])).join("")
 }
 
+fn placement_line(placement: Placement) -> Text {
+  "Plug {placement.milliamps} mA into outlet {placement.outlet} on {placement.phase.label}\n"
+}
+
+fn Report.plan_section(self) -> Text {
+  plan = @plan else return ""
+  match plan {
+    :no_room => "\nNo room for this equipment\n"
+    :plug(placements, imbalance) =>
+      "\n{placements.map(placement_line).join("")}Imbalance after: {imbalance}\n"
+  }
+}
+
 pub fn Report.to_text(self) -> Text {
   claim any unicode.format_table(rows, _) returned table {
     rows.size == 4
@@ -111,10 +141,12 @@ pub fn Report.to_text(self) -> Text {
       and result
         == "{table}\nImbalance: {@imbalance}\nAccepted samples: {@sample_count}\n"
           + @capacity_section()
+          + @plan_section()
   }
 
   rows: List<List<Text>> = [["Phase", "Load", "Outlets"], @row(:l1), @row(:l2), @row(:l3)]
   unicode.format_table(rows, [:left, :right])
     + "\nImbalance: {@imbalance}\nAccepted samples: {@sample_count}\n"
     + @capacity_section()
+    + @plan_section()
 }
