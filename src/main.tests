@@ -149,8 +149,77 @@ fn model_report(outlets_of: [List<Int>], kept: [Sample]) -> Text {
   "{report}\nImbalance: {model_imbalance(loads)}\nAccepted samples: {kept.size}\n"
 }
 
-// Works out all that the command prints from SPEC.md and NOTES.md, with none of the program's code.
-fn model_result(wiring: [Phase], samples: [Sample], tolerance: Int) -> CommandResult {
+data ModelPhase { load: Int, peak: Int, idle: List<Int> }
+
+fn model_phase(phase: Int, outlets: [Int], kept: [Sample]) -> ModelPhase {
+  totals = kept.map(sample => Int(sample.totals[phase]))
+  sums = kept.map(sample => outlets.sum(outlet => Int(sample.outlets[outlet])))
+  idle = outlets.filter(outlet => kept.all(sample => sample.outlets[outlet] == 0))
+  ModelPhase {
+    load: totals.sum() / kept.size,
+    peak: (totals + sums).sorted().reversed()[0],
+    idle: idle.map(outlet => outlet + 1),
+  }
+}
+
+fn model_headroom(phases: [ModelPhase], limit: Int) -> Text {
+  var lines = ""
+  for index, phase in phases {
+    lines.add("L{index + 1}: peak {phase.peak} mA, ")
+    if phase.peak > limit {
+      lines.add("over by {phase.peak - limit} mA, idle outlets")
+    } else {
+      lines.add("headroom {limit - phase.peak} mA, idle outlets")
+    }
+
+    for number in phase.idle { lines.add(" {number}") }
+    lines.add(if phase.idle.is_empty() { " none\n" } else { "\n" })
+  }
+
+  lines
+}
+
+data ModelPlan { gap: Int, targets: List<Int>, lines: Text }
+
+// Plugs the devices in one at a time, and returns none if one doesn't fit.
+fn model_plugging(
+  take phases: List<ModelPhase>,
+  limit: Int,
+  devices: [Int],
+  targets: [Int],
+) -> ModelPlan? {
+  var lines = ""
+  for device, milliamps in devices {
+    edit phase = phases[targets[device]]
+    phase.load += milliamps
+    phase.peak += milliamps
+    if phase.idle.is_empty() or phase.peak > limit { return none }
+    lines.add("Plug {milliamps} mA into outlet {phase.idle.remove(0)} on L{targets[device] + 1}\n")
+  }
+
+  loads = phases.map(phase => phase.load).sorted()
+  lines.add("Imbalance after: {model_imbalance(loads)}\n")
+  ModelPlan { gap: loads[2] - loads[0], targets, lines }
+}
+
+fn model_plan(phases: [ModelPhase], limit: Int, devices: [Int]) -> ModelPlan? {
+  var plans = List<ModelPlan>()
+  for code in 0..3.pow(devices.size) {
+    targets = List.filled_by(devices.size, device => code / 3.pow(device) % 3)
+    if model_plugging(phases, limit, devices, targets) is some(plan) { plans.push(plan) }
+  }
+
+  plans.sorted_by(plan => (plan.gap, plan.targets[..])).first()
+}
+
+// Works out all that the command prints from its requirements, with none of the program's code.
+fn model_result(
+  wiring: [Phase],
+  samples: [Sample],
+  tolerance: Int,
+  limit: Int?,
+  devices: [Int],
+) -> CommandResult {
   if samples.is_empty() { return refusal(1, "the dump has no samples") }
 
   var outlets_of = List.filled(3, List<Int>()), kept = List<Sample>(), stderr = ""
@@ -175,13 +244,37 @@ fn model_result(wiring: [Phase], samples: [Sample], tolerance: Int) -> CommandRe
     }
   }
 
-  CommandResult { stdout: model_report(outlets_of, kept), stderr }
+  var stdout = model_report(outlets_of, kept)
+  most = limit else return CommandResult { stdout, stderr }
+  phases = [0, 1, 2].map(phase => model_phase(phase, outlets_of[phase], kept))
+  stdout.add("\n{model_headroom(phases, most)}")
+  if devices.is_empty() { return CommandResult { stdout, stderr } }
+
+  plan = model_plan(phases, most, devices) else return CommandResult {
+    exit_code: 4,
+    stdout: "{stdout}\nNo room for this equipment\n",
+    stderr,
+  }
+
+  CommandResult { stdout: "{stdout}\n{plan.lines}", stderr }
 }
 
-fn expect_as_modeled(wiring: [Phase], samples: [Sample], tolerance: Int) {
+fn expect_as_modeled(
+  wiring: [Phase],
+  samples: [Sample],
+  tolerance: Int,
+  limit: Int? = none,
+  devices: [Int] = [],
+) {
+  var options = "-t {tolerance}"
+  if limit is some(most) { options.add(" --limit {most}") }
+  if not devices.is_empty() {
+    options.add(" --add {devices.map(device => "{device}").join(",")}")
+  }
+
   with_tool(() => {
-    expect run_command("-t {tolerance} -", input: dump_of(wiring, samples))
-      == model_result(wiring, samples, tolerance)
+    expect run_command("{options} -", input: dump_of(wiring, samples))
+      == model_result(wiring, samples, tolerance, limit, devices)
   })
 }
 
@@ -517,5 +610,43 @@ test "the other failures keep their exit codes where there's no room" with scena
     process = start_command("{options} strip")
     process.close_output()
     expect process.wait_for_exit(1m) == 3
+  })
+}
+
+// Some outlets are idle, and some are used now and then. One sample in four is a glitch, in which
+// any outlet may be used. In the others, a phase's total is just above or below its outlets' sum.
+fn partly_idle_samples(edit rng: Rng, wiring: [Phase], unit: Int) -> List<Sample> {
+  is_used = wiring.map(_ => rng.below(3) == 0)
+  List.filled_by(1 + rng.below(4), _ => {
+    is_glitch = rng.below(4) == 0
+    outlets = is_used.map(used => u16(if used or is_glitch { rng.below(3) * unit } else { 0 }))
+    var totals: [u16; 3] = [0; 3]
+    for outlet, phase in wiring { totals[Int(phase)] += outlets[outlet] }
+    for edit total in totals { total = u16(max(0, total + (rng.below(4) - 1) * unit)) }
+    if is_glitch { totals[rng.below(3)] = 0 }
+    Sample { outlets, totals }
+  })
+}
+
+// Currents are small multiples of the unit, so that ties and exact fits are common.
+test "peaks and plans match the model" (seed: Int) with scenarios {
+  var rng = random.new(seed)
+  unit = [1, 1, 100, 1000][rng.below(4)]
+  wiring = irregular_wiring(edit rng, 1 + rng.below(24))
+  samples = partly_idle_samples(edit rng, wiring, unit)
+  limit = (1 + rng.below(16)) * unit
+  devices = List.filled_by(rng.below(7), _ => (1 + rng.below(4)) * unit)
+  expect_as_modeled(wiring, samples, tolerance: unit, limit, devices)
+}
+
+test "a discarded sample changes no peak, idle outlet or plan" with scenarios {
+  // It would raise every peak, and leave no outlet idle.
+  discarded = "sample\n0200: FFFF FFFF 0000\n0300: 0001 0001 0001 0001 0001 0001\n"
+  dump = each(spare_dump + discarded, spare_dump.replace("sample\n", discarded + "sample\n"))
+  with_tool(() => {
+    without = run_command("--limit 10000 --add 1500,1000 -", input: spare_dump)
+    result = run_command("--limit 10000 --add 1500,1000 -", input: dump)
+    expect without.exit_code == 0 and result.exit_code == 0
+    expect result.stdout == without.stdout and result.stderr.contains("discarded")
   })
 }
