@@ -90,3 +90,32 @@ awk -v tolerance=50 'BEGIN {
 "$PROGRAM" --tolerance 50 dump > report 2> discards
 tr -s ' ' < report | diff expected -
 diff expected_discards discards
+
+# The most devices on the largest chip, where every plan fits. Outlets 1 to 3 draw 1000 mA each, and
+# only the last of 80,000 samples uses outlet 4, which raises L1's peak but not its load.
+awk 'BEGIN {
+  for (outlet = 0; outlet < 256; outlet++) wiring = wiring " 000" (outlet % 3 + 1)
+  for (outlet = 4; outlet < 256; outlet++) idle = idle " 0000"
+  print "0000: 4D33 0100\n0100:" wiring
+  for (number = 1; number < 80000; number++) {
+    print "sample\n0200: 03E8 03E8 03E8\n0300: 03E8 03E8 03E8 0000" idle
+  }
+  print "sample\n0200: 2710 03E8 03E8\n0300: 03E8 03E8 03E8 2328" idle
+}' > dump
+
+cat > expected <<END
+Imbalance: 0%
+Accepted samples: 80000
+
+L1: peak 10000 mA, headroom 55535 mA, idle outlets $(seq -s ' ' 7 3 256)
+L2: peak 1000 mA, headroom 64535 mA, idle outlets $(seq -s ' ' 5 3 256)
+L3: peak 1000 mA, headroom 64535 mA, idle outlets $(seq -s ' ' 6 3 256)
+
+$(printf 'Plug 100 mA into outlet %s on L1\n' 7 10 13 16)
+$(printf 'Plug 100 mA into outlet %s on L2\n' 5 8 11 14)
+$(printf 'Plug 100 mA into outlet %s on L3\n' 6 9 12 15)
+Imbalance after: 0%
+END
+
+"$PROGRAM" --limit 65535 --add 100,100,100,100,100,100,100,100,100,100,100,100 dump > report
+tail -n +6 report | diff expected -
