@@ -146,8 +146,9 @@ fn main() -> u8 {
       and (result == 2 or is_read_to_end())
   }
 
-  claim after io.write_stdout(_) returned _ {
-    last Report.of returned some(report) and (result == 4) == (report.plan == :no_room)
+  // A report that's written gives 4 exactly when it says that there's no room.
+  claim after Report.of(_, _, _) returned some(report) {
+    if result == 0 or result == 4 { (result == 4) == (report.plan is some(:no_room)) }
   }
 
   options = cli.read<Options>("phase-readout") catch e { return cli.report(e) }
@@ -158,6 +159,9 @@ fn main() -> u8 {
         io.report(2, "phase-readout: line {damage.line}: {system.unquoted_line(damage.message)}")
     }
   }
+
+  prove outcome.tally.accepted.is_empty() == not samples_given()
+    .any(sample => is_acceptable(sample, outcome.tally.wiring, options.tolerance))
 
   print_discards(outcome.discards, options.tolerance)
   report = Report.of(outcome.tally, options.limit, options.devices()) else {
@@ -172,5 +176,5 @@ fn main() -> u8 {
     return io.report(3, "phase-readout: the report was lost: {e}")
   }
 
-  if report.plan == :no_room { 4 } else { 0 }
+  if report.plan is some(:no_room) { 4 } else { 0 }
 }

@@ -115,6 +115,16 @@ fn capacity_line(phase: Phase, room: Capacity) -> Text {
 }
 
 fn Report.capacity_section(self) -> Text {
+  claim if @capacities is some(rooms) {
+    result
+      == "\n"
+        + capacity_line(:l1, rooms[0])
+        + capacity_line(:l2, rooms[1])
+        + capacity_line(:l3, rooms[2])
+  } else {
+    result == ""
+  }
+
   capacities = @capacities else return ""
   "\n" + Phase.all.map(phase => capacity_line(phase, capacities[Int(phase)])).join("")
 }
@@ -124,6 +134,9 @@ fn placement_line(placement: Placement) -> Text {
 }
 
 fn Report.plan_section(self) -> Text {
+  claim (result == "") == (@plan is none)
+  claim (result == "\nNo room for this equipment\n") == (@plan is some(:no_room))
+
   plan = @plan else return ""
   match plan {
     :no_room => "\nNo room for this equipment\n"
