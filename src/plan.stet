@@ -119,7 +119,6 @@ proof fn safe_plans_fit(placements: [Placement], problem: Problem, tally: Tally,
     phases_of(placements).count_of(phase) <= problem.capacities[Int(phase)].idle_outlets.size
   } by {
     spec on_phase = placements.filter(placement => placement.phase == phase)
-    prove on_phase.size == phases_of(placements).count_of(phase)
     pigeonhole(on_phase, placement => placement.outlet, problem.capacities[Int(phase)].idle_outlets)
   }
 }
@@ -135,9 +134,5 @@ proof fn turns_are_safe(placements: [Placement], problem: Problem, tally: Tally,
   prove every placement in placements { is_idle_on(placement.phase, placement.outlet, tally) }
   prove every later in 0..phases.size, earlier in 0..later {
     phases[..earlier].count_of(phases[earlier]) < phases[..later].count_of(phases[earlier])
-  }
-
-  prove every later in 0..phases.size, earlier in 0..later {
-    placements[earlier].outlet != placements[later].outlet
   }
 }
