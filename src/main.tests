@@ -629,7 +629,7 @@ fn partly_idle_samples(edit rng: Rng, wiring: [Phase], unit: Int) -> List<Sample
 }
 
 // Currents are small multiples of the unit, so that ties and exact fits are common.
-test "peaks and plans match the model" (seed: Int) with scenarios {
+fn expect_plan_as_modeled(seed: Int) {
   var rng = random.new(seed)
   unit = [1, 1, 100, 1000][rng.below(4)]
   wiring = irregular_wiring(edit rng, 1 + rng.below(24))
@@ -637,6 +637,13 @@ test "peaks and plans match the model" (seed: Int) with scenarios {
   limit = (1 + rng.below(16)) * unit
   devices = List.filled_by(rng.below(7), _ => (1 + rng.below(4)) * unit)
   expect_as_modeled(wiring, samples, tolerance: unit, limit, devices)
+}
+
+test "peaks and plans match the model" (seed: Int) with scenarios { expect_plan_as_modeled(seed) }
+
+// A scenario gets few generated inputs, and those can miss a plan beside a phase that's over.
+test "peaks and plans match the model on 300 fixed strips" with scenarios {
+  expect_plan_as_modeled(each(0..300))
 }
 
 test "a discarded sample changes no peak, idle outlet or plan" with scenarios {
