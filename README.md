@@ -1,5 +1,5 @@
 # Metering Chip Phase Readout
-Shows how evenly a power strip's three phases are loaded. It reads the strip's metering chip through a C driver, and discards any sample in which a phase's outlets add up to more than that phase's total plus a tolerance. The chip is invented, so the driver reads a register dump.
+Shows how evenly a power strip's three phases are loaded, and where new equipment can go. It reads the strip's metering chip through a C driver, and discards any sample in which a phase's outlets add up to more than that phase's total plus a tolerance. The chip is invented, so the driver reads a register dump.
 
 ## Running it
 Build it with `stet build`, which needs a C compiler. That writes tmp/main, and the folder main.foreign that has to stay beside it.
@@ -19,7 +19,40 @@ Build it with `stet build`, which needs a C compiler. That writes tmp/main, and 
 - The imbalance is the largest load minus the smallest, times 100, divided by their mean and rounded down. `0%` means that the loads are equal, and a difference that would round down to 0 is shown as `<1%`.
 - Discards are explained on standard error, and are no part of the report.
 
-It exits with 0 if it printed a report, 1 if no sample was accepted, 2 for a wrong option or a dump that's unreadable or damaged, and 3 if the report couldn't be written. If memory runs out or the driver crashes, it stops with 101 or 102.
+It exits with 0 if it printed a report, or 4 if that report says there's no room for new equipment. It exits with 1 if no sample was accepted, 2 for a wrong option or a dump that's unreadable or damaged, and 3 if the report couldn't be written. If memory runs out or the driver crashes, it stops with 101 or 102.
+
+## Adding equipment
+    $ tmp/main --limit 10000 --add 1500 examples/spare.dump
+    Phase     Load  Outlets
+    L1     9000 mA  1 4
+    L2     8500 mA  2 5
+    L3     4200 mA  3 6
+
+    Imbalance: 66%
+    Accepted samples: 3
+
+    L1: peak 9000 mA, headroom 1000 mA, idle outlets 4
+    L2: peak 8500 mA, headroom 1500 mA, idle outlets 5
+    L3: peak 8600 mA, headroom 1400 mA, idle outlets 6
+
+    Plug 1500 mA into outlet 5 on L2
+    Imbalance after: 75%
+
+`--limit MILLIAMPS` is the most that any one phase may carry, from 1 to 65535. It adds a line for each phase.
+- In one sample, a phase draws its total, or its outlets' sum if that's higher. Its peak is its highest draw in any accepted sample.
+- Headroom is the limit minus the peak. A peak above the limit shows as `over by`, which doesn't change the exit code.
+- An outlet is idle if it reads 0 in every accepted sample.
+
+`--add LIST` gives the milliamps of each new device, such as `1500,800,800`: 1 to 12 whole numbers from 1 to 65535, with only a comma between them. It needs `--limit`, and adds a plan. Twelve devices take about 0.2 seconds more.
+- A plan gives every device an idle outlet of its own. It fits if, on each phase that gets a device, the peak plus the new devices is no more than the limit. So above, L3 has the lightest load but can't take 1500 mA.
+- Of the plans that fit, you get the one with the least gap between the largest and smallest load afterwards. That's the printed load plus the new devices.
+- A tie puts the first device on the lowest-numbered phase, then the second, and so on. A phase's devices take its idle outlets in ascending order.
+- If no plan fits, it says `No room for this equipment`, and places none of the devices.
+
+**Before you plug anything in:**
+- The limit is used as given, with no safety margin. Take any margin off it yourself.
+- A discarded sample's peak isn't seen, so a phase may have carried more than is shown.
+- An idle outlet may hold equipment that's switched off.
 
 ## The dump
 A dump is text, like [examples/rack.dump](examples/rack.dump). A line such as `0200: 1068 0E10` gives values to the registers from that address up. Every number has exactly four hex digits, and `#` starts a comment. A line ends with LF, CR LF or CR. The setup comes first, and a line that says `sample` starts each sample.
@@ -40,10 +73,13 @@ The proofs start from the options as they were parsed and from the driver's answ
 - The report's loads and count come from all of the accepted samples, and from no discarded one.
 - Each outlet is listed once, in the row of the phase that the driver gave for it, and in no other. Each row has its own phase's name and load. Laying the rows out as a table is only tested.
 - The imbalance that's printed follows the formula above. It reads `0%` exactly when the three loads are equal, and `<1%` exactly when they differ and it rounds down to 0.
+- Peaks, headroom and idle outlets follow the rules above, for the limit that you gave. They come from all of the accepted samples, and from no discarded one. Idle outlets are in ascending order.
+- A plan puts each device that you listed on an idle outlet of its own, and never on a phase whose peak plus new devices would exceed the limit. So in no accepted sample would the devices have taken such a phase's total, or its outlets' sum, over the limit.
+- It says `No room` exactly when no plan fits. Otherwise no plan that fits has a smaller gap, a tie goes to the phases as said above, and the imbalance afterwards is that of the loads plus the new devices. Putting the phases' lines and the plan into words is only tested.
 - The discards are exactly the samples that weren't accepted. Each gets one message, in order, made from its own number, the first phase that's over, and that phase's sum and total. Putting those into words is only tested.
 - The driver is given the whole dump that you named. If it reports damage anywhere, there's no report and no discard is explained.
 - If it reports none, and a sample is accepted, the command tries to write the report, once. Nothing else goes to standard output, apart from what the option parser prints, such as the help.
-- Once the options are parsed, the exit code is 0 exactly when the report was written, and 1, 2 and 3 mean what's said above. Besides the discards, standard error gets one message if the code isn't 0, and none if it is.
+- Once the options are parsed, the exit code is 0 or 4 exactly when the report was written, and is then 4 exactly when there's no room. 1, 2 and 3 mean what's said above. Besides the discards, standard error gets one message with those three, and none with 0 or 4.
 
 These are about runs that finish. It isn't proved that the program can't panic or run out of memory.
 
@@ -56,6 +92,6 @@ Nothing is proved about the C code in driver/ and src/chip.c, so reading the reg
 - On a small dump with any one byte changed, added or lost, and on larger ones with lines changed, the driver has to agree with a plain reader, src/plain_reader.tests.
 - test/sanitizers.sh runs 100,000 mutated dumps through driver/ under the address and undefined-behavior sanitizers. It doesn't cover src/chip.c, and it's skipped where the C compiler has no sanitizers.
 
-Also only tested are parsing the options, the wording of messages, the table's layout and the order of the outlets in a row. src/main.tests compares all that the command prints for a sound dump with a model, on small strips and on those of 24 to 48 outlets. test/large.sh runs the built program on two dumps of 80,000 samples or more.
+Also only tested are parsing the options, including the list of devices, the wording of messages, the table's layout, the order of the outlets in a row and the order in which a plan takes idle outlets. src/main.tests compares all that the command prints for a sound dump with a model, on small strips and on those of 24 to 48 outlets, and with up to six new devices on strips of up to 24. test/large.sh runs the built program on three dumps of 80,000 samples or more, one of them with twelve devices.
 
 To check it all, run `stet prove --thorough`, and then `stet test --thorough --scripts`.

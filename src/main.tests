@@ -116,13 +116,23 @@ test "an ordinary tolerance is kept to the milliamp" with scenarios {
   })
 }
 
-test "README.md's example gives what it shows" with scenarios {
+test "README.md's examples give what they show" with scenarios {
+  (options, name, dump) =
+    each(("--tolerance 50", "rack", rack_dump), ("--limit 10000 --add 1500", "spare", spare_dump))
   with_tool(() => {
-    result = run_command("--tolerance 50 -", input: rack_dump)
+    result = run_command("{options} -", input: dump)
     shown = (result.stderr + result.stdout).lines()
       .map(line => if line == "" { "\n" } else { "    {line}\n" })
     expect result.exit_code == 0
-    expect readme.contains("--tolerance 50 examples/rack.dump\n{shown.join("")}\n")
+    expect readme.contains("{options} examples/{name}.dump\n{shown.join("")}\n")
+  })
+}
+
+test "the help explains --limit and --add" with scenarios {
+  with_tool(() => {
+    help = run_command("--help").stdout
+    expect help.contains("--limit MILLIAMPS") and help.contains("any one phase may carry")
+    expect help.contains("--add LIST") and help.contains("1500,800,800")
   })
 }
 
