@@ -1,7 +1,7 @@
 # Notes
 
 ## Open questions
-**What should a second `--add` do?** The ticket doesn't say. A repeated `--tolerance` or `--limit` takes its last value, but for `--add 1500 --add 800` that would print a plan that leaves out the 1500 mA device. So the lists are joined in order, and may have 12 devices in all. The alternative is to refuse a second `--add`.
+**Does a discarded sample count toward `--last COUNT`?** The ticket says "the latest COUNT samples". If it counted, a discarded sample would push an accepted one out and so change the figures, against rule 2. So the report uses the latest COUNT accepted samples. If samples 1 to 3 are accepted and 4 is discarded, `--last 2` uses 2 and 3. The cost is that after a long run of discards, the report is of older samples than COUNT suggests. The alternative is to use only sample 3, which would need rule 2 changed.
 
 ## Rules that must always hold
 1. A sample is accepted exactly when, on each phase, the outlets add up to no more than the phase's total plus the tolerance.
@@ -12,6 +12,8 @@
 6. A damaged dump, or one with no accepted sample, never gives a report.
 7. A plan puts every device on an idle outlet of its own, and never on a phase whose peak plus new devices would exceed the limit.
 8. It says "No room" only if no plan fits, and no plan that fits is more even than the one printed.
+9. With `--last`, a sample older than those used changes no load, peak, idle outlet or plan.
+10. `--last` changes nothing on standard error, and damage anywhere still refuses the dump.
 
 ## Other rules
 - The imbalance comes from the three loads as they're printed, so `0%` doesn't say that any one sample's phases were equal. No worst sample is shown.
@@ -25,5 +27,7 @@
 - A dump that starts with a byte-order mark is refused as damaged.
 - A peak can be above 65,535 mA, since the tolerance lets a phase's outlets add up to more than its total.
 - The numbers in `--add` are digits alone, with no sign. Leading zeros are allowed, and aren't printed.
+- The lists of a repeated `--add` are joined in order, and may have 12 devices in all. A repeated `--tolerance`, `--limit` or `--last` takes its last value.
+- Whatever COUNT is, a run with `--last` takes at most about twice as long as one without.
 - A wrong option is reported before the dump is read.
 - If no plan fits and the report can't be written, the exit code is 3 and not 4.
