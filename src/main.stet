@@ -1,4 +1,4 @@
-// phase-readout [--tolerance MILLIAMPS] [--limit MILLIAMPS [--add LIST]] DUMP
+// phase-readout [--tolerance MILLIAMPS] [--last COUNT] [--limit MILLIAMPS [--add LIST]] DUMP
 
 import cli
 import io
@@ -7,8 +7,9 @@ import ./capacity { Milliamps }
 import ./chip { Chip, DamagedDump }
 import ./equipment { Equipment, max_devices }
 import ./report { Report }
-import ./sampling { Discard, Outcome, are_discards_of, samples_given }
+import ./sampling { Discard, Outcome, are_discards_of, samples_given, samples_to_use }
 import ./strip { Tolerance, is_acceptable }
+import ./window { SampleCount }
 
 // The lists of a repeated --add are joined, since keeping only the last would lose devices.
 type Additions = List<Equipment>
@@ -18,6 +19,8 @@ type Additions = List<Equipment>
 data Options {
   dump: cli.FileOrDash,      // the metering chip's register dump, or - for standard input
   tolerance: Tolerance = 0,  // how far a phase's outlets may exceed its total
+  // base the report on only the latest COUNT accepted samples, from 1 to 1000000
+  latest: SampleCount?,
   // the most that any one phase may carry, from 1 to 65535. Shows peaks, headroom and idle outlets
   limit: Milliamps?,
   // the milliamps of 1 to 12 new devices, as in 1500,800,800. Says where they go, and needs --limit
@@ -27,6 +30,7 @@ data Options {
 Options is cli.Cli {
   dump as "DUMP",
   tolerance as "-t --tolerance MILLIAMPS",
+  latest as "--last COUNT",
   limit as "--limit MILLIAMPS",
   add as "--add LIST"
 }
@@ -54,7 +58,7 @@ fn read_chip(options: Options) -> Outcome {
       or Chip.next_sample failed _)
 
   var chip = Chip.open(io.reader_or_stdin(options.dump.path()).read_all())
-  sampling.take_all(edit chip, options.tolerance)
+  sampling.take_all(edit chip, options.tolerance, options.latest)
 }
 
 fn explain(discard: Discard, tolerance: Tolerance) -> Text {
@@ -100,8 +104,8 @@ fn main() -> u8 {
   // A damaged dump never gives a report.
   claim before io.write_stdout(_) { is_read_to_end() }
 
-  // The report is of the samples that are acceptable under the tolerance that the user gave, and
-  // is for the user's limit and devices.
+  // The report is of the samples that are acceptable under the tolerance that the user gave, or
+  // of as many of the latest as the user asked for. It's for the user's limit and devices.
   claim before io.write_stdout(printed) {
     any cli.read<Options>(_, _, _, _, _) returned options {
       any Report.of(tally, limit, devices) returned some(report) {
@@ -111,7 +115,7 @@ fn main() -> u8 {
           and last Chip.wiring returned wiring
           and tally.wiring == wiring
           and tally.accepted
-            == samples_given().filter(sample => is_acceptable(sample, wiring, options.tolerance))
+            == samples_to_use(samples_given(), wiring, options.tolerance, options.latest)
       }
     }
   }

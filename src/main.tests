@@ -128,9 +128,10 @@ test "README.md's examples give what they show" with scenarios {
   })
 }
 
-test "the help explains --limit and --add" with scenarios {
+test "the help explains --last, --limit and --add" with scenarios {
   with_tool(() => {
     help = run_command("--help").stdout
+    expect help.contains("--last COUNT") and help.contains("latest COUNT accepted samples")
     expect help.contains("--limit MILLIAMPS") and help.contains("any one phase may carry")
     expect help.contains("--add LIST") and help.contains("1500,800,800")
   })
@@ -665,5 +666,171 @@ test "a discarded sample changes no peak, idle outlet or plan" with scenarios {
     result = run_command("--limit 10000 --add 1500,1000 -", input: dump)
     expect without.exit_code == 0 and result.exit_code == 0
     expect result.stdout == without.stdout and result.stderr.contains("discarded")
+  })
+}
+
+// A server that draws 3000 mA moves from outlet 4 to outlet 6 after the third sample.
+const moved_dump = """
+  0000: 4D33 0009
+  0100: 0001 0002 0003 0001 0002 0003 0001 0002 0003
+  sample
+  0200: 2328 1770 0BB8
+  0300: 1770 1770 0BB8 0BB8 0000 0000 0000 0000 0000
+  sample
+  0200: 2580 1770 0BB8
+  0300: 19C8 1770 0BB8 0BB8 0000 0000 0000 0000 0000
+  sample
+  0200: 2328 1770 0BB8
+  0300: 1770 1770 0BB8 0BB8 0000 0000 0000 0000 0000
+  sample
+  0200: 1770 170C 1770
+  0300: 1770 170C 0BB8 0000 0000 0BB8 0000 0000 0000
+  sample
+  0200: 1839 17D4 1770
+  0300: 1839 17D4 0BB8 0000 0000 0BB8 0000 0000 0000
+
+  """
+
+test "--last bases the loads on the latest samples" with scenarios {
+  stdout = """
+    Phase     Load  Outlets
+    L1     6100 mA  1 4 7
+    L2     6000 mA  2 5 8
+    L3     6000 mA  3 6 9
+
+    Imbalance: 1%
+    Accepted samples: 2
+
+    """
+  with_tool(() => {
+    expect run_command("--last 2 -", input: moved_dump) == CommandResult { stdout }
+  })
+}
+
+test "the oldest sample that's used counts for peaks and idle outlets, and none before it"
+    with scenarios {
+  stdout = """
+    Phase     Load  Outlets
+    L1     7067 mA  1 4 7
+    L2     6000 mA  2 5 8
+    L3     5000 mA  3 6 9
+
+    Imbalance: 34%
+    Accepted samples: 3
+
+    L1: peak 9000 mA, headroom 1000 mA, idle outlets 7
+    L2: peak 6100 mA, headroom 3900 mA, idle outlets 5 8
+    L3: peak 6000 mA, headroom 4000 mA, idle outlets 9
+
+    """
+  with_tool(() => {
+    expect run_command("--last 3 --limit 10000 -", input: moved_dump) == CommandResult { stdout }
+  })
+}
+
+test "a plan can use an outlet that was emptied before the latest samples" with scenarios {
+  stdout = """
+    Phase     Load  Outlets
+    L1     6100 mA  1 4 7
+    L2     6000 mA  2 5 8
+    L3     6000 mA  3 6 9
+
+    Imbalance: 1%
+    Accepted samples: 2
+
+    L1: peak 6201 mA, headroom 1799 mA, idle outlets 4 7
+    L2: peak 6100 mA, headroom 1900 mA, idle outlets 5 8
+    L3: peak 6000 mA, headroom 2000 mA, idle outlets 9
+
+    Plug 1500 mA into outlet 4 on L1
+    Plug 1500 mA into outlet 5 on L2
+    Plug 1500 mA into outlet 9 on L3
+    Imbalance after: 1%
+
+    """
+  with_tool(() => {
+    expect run_command("--last 2 --limit 8000 --add 1500,1500 --add 1500 -", input: moved_dump)
+      == CommandResult { stdout }
+  })
+}
+
+test "with fewer samples than --last asks for, all are used" with scenarios {
+  stdout = """
+    Phase     Load  Outlets
+    L1     7960 mA  1 4 7
+    L2     6000 mA  2 5 8
+    L3     4200 mA  3 6 9
+
+    Imbalance: 62%
+    Accepted samples: 5
+
+    L1: peak 9600 mA, over by 1600 mA, idle outlets 7
+    L2: peak 6100 mA, headroom 1900 mA, idle outlets 5 8
+    L3: peak 6000 mA, headroom 2000 mA, idle outlets 9
+
+    No room for this equipment
+
+    """
+  with_tool(() => {
+    expect run_command("--last 1000000 --limit 8000 --add 1500,1500,1500 -", input: moved_dump)
+      == CommandResult { exit_code: 4, stdout }
+  })
+}
+
+test "a discard before the latest samples is still explained" with scenarios {
+  dump = """
+    0000: 4D33 0009
+    0100: 0001 0002 0003 0001 0002 0003 0001 0002 0003
+    sample
+    0200: 2328 1770 0BB8
+    0300: 1770 1770 0BB8 0BB8 0000 0000 0000 0000 0000
+    sample
+    0200: 2328 13EC 0BB8
+    0300: 1770 1770 0BB8 0BB8 0000 0000 0000 0000 0000
+    sample
+    0200: 2580 1770 0BB8
+    0300: 19C8 1770 0BB8 0BB8 0000 0000 0000 0000 0000
+    sample
+    0200: 1770 170C 1770
+    0300: 1770 170C 0BB8 0000 0000 0BB8 0000 0000 0000
+    sample
+    0200: 1839 17D4 1770
+    0300: 1839 17D4 0BB8 0000 0000 0BB8 0000 0000 0000
+
+    """
+  stdout = """
+    Phase     Load  Outlets
+    L1     6201 mA  1 4 7
+    L2     6100 mA  2 5 8
+    L3     6000 mA  3 6 9
+
+    Imbalance: 3%
+    Accepted samples: 1
+
+    """
+  stderr = "phase-readout: sample 2 discarded: L2's outlets add up to 6000 mA,"
+    + " over its total of 5100 mA plus 50 mA\n"
+  with_tool(() => {
+    expect run_command("--tolerance 50 --last 1 -", input: dump) == CommandResult { stdout, stderr }
+  })
+}
+
+test "damage before the latest samples still refuses the dump" with scenarios {
+  dump = moved_dump.replace("0300: 1770", "0300: 17G0")
+  with_tool(() => {
+    expect run_command("--last 1 -", input: dump)
+      == refusal(2, "line 5: register 0300 needs four hex digits")
+  })
+}
+
+test "a count must be a whole number from 1 to 1000000" with scenarios {
+  count = each("0", "1000001", "-1", "1.5", "1h", "", "9223372036854775808")
+  expect_wrong_option("--last '{count}'", "--last")
+}
+
+test "a repeated --last takes its last value" with scenarios {
+  with_tool(() => {
+    result = run_command("--last 1 --last 2 -", input: moved_dump)
+    expect result.exit_code == 0 and result.stdout.ends_with("\nAccepted samples: 2\n")
   })
 }

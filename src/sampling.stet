@@ -3,6 +3,7 @@
 import ./chip { Chip }
 import ./strip { Excess, Phase, Sample, Tolerance, is_acceptable, is_first_excess }
 import ./tally { Tally }
+import ./window { SampleCount, Window }
 
 // A sample that was left out. Samples are numbered from 1.
 pub data Discard { number: Int, excess: Excess }
@@ -16,6 +17,17 @@ spec fn listed(answer: Sample??) -> [Sample] {
 // The samples that the driver has given so far, in order.
 pub spec fn samples_given() -> [Sample] {
   Chip.next_sample.calls.flat_map(call => listed(call.result))
+}
+
+// The samples that a report is of: the latest acceptable ones, or with no count, all of them.
+pub spec fn samples_to_use(
+  samples: [Sample],
+  wiring: [Phase],
+  tolerance: Int,
+  latest: SampleCount?,
+) -> [Sample] {
+  acceptable = samples.filter(sample => is_acceptable(sample, wiring, tolerance))
+  if latest is some(count) { acceptable.last_items(count) } else { acceptable }
 }
 
 // The numbers of the samples that aren't acceptable, in order.
@@ -40,23 +52,30 @@ pub spec fn are_discards_of(
     }
 }
 
-pub fn take_all(edit chip: Chip, tolerance: Tolerance) -> Outcome {
+// A discarded sample stays out of the window, where it would push out an accepted one.
+fn hold_if_acceptable(edit window: Window, take sample: Sample, tally: Tally) -> Excess? {
+  if sample.first_excess(tally.wiring, tally.tolerance) is some(excess) { return excess }
+  window.push(sample)
+  none
+}
+
+pub fn take_all(edit chip: Chip, tolerance: Tolerance, latest: SampleCount?) -> Outcome {
   // Damage anywhere in the dump fails the reading, and nothing else does.
   claim fails == (Chip.next_sample failed _)
 
-  // The tally has exactly the driver's acceptable samples, and the driver has no more to give.
+  // The tally has exactly the samples to use, and the driver has no more to give.
   claim if succeeds {
-    result.tally.accepted
-      == samples_given().filter(sample => is_acceptable(sample, result.tally.wiring, tolerance))
+    result.tally.accepted == samples_to_use(samples_given(), result.tally.wiring, tolerance, latest)
   }
 
   claim if succeeds {
     are_discards_of(result.discards, samples_given(), result.tally.wiring, tolerance)
   }
 
-  // No sample is dropped without a word, or counted twice.
+  // No sample is counted twice, or dropped without a word unless there are enough later ones.
   claim if succeeds {
-    result.tally.count + result.discards.size == samples_given().size
+    kept = samples_given().size - result.discards.size
+    result.tally.count == if latest is some(count) { min(kept, count) } else { kept }
   }
 
   claim if succeeds { last Chip.next_sample returned none }
@@ -65,14 +84,23 @@ pub fn take_all(edit chip: Chip, tolerance: Tolerance) -> Outcome {
   }
 
   var tally = Tally(chip.wiring(), tolerance), discards = List<Discard>()
+  var window = latest.map(count => Window(count)), number = 0
   while chip.next_sample(tally.wiring.size) is some(sample) {
-    invariant tally.count + discards.size == samples_given().size
+    invariant number == samples_given().size
     invariant are_discards_of(discards, samples_given(), tally.wiring, tolerance)
-    invariant tally.accepted
-      == samples_given().filter(given => is_acceptable(given, tally.wiring, tolerance))
 
-    number = tally.count + discards.size + 1
-    if tally.add(sample) is some(excess) { discards.push(Discard { number, excess }) }
+    number += 1
+    rejection = if edit window is some(held) {
+      hold_if_acceptable(edit held, sample, tally)
+    } else {
+      tally.add(sample)
+    }
+
+    if rejection is some(excess) { discards.push(Discard { number, excess }) }
+  }
+
+  if take window is some(held) {
+    for sample in held.into_samples() { _ = tally.add(sample) }
   }
 
   Outcome { tally, discards }
