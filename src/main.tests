@@ -230,6 +230,7 @@ fn model_result(
   tolerance: Int,
   limit: Int?,
   devices: [Int],
+  latest: Int?,
 ) -> CommandResult {
   if samples.is_empty() { return refusal(1, "the dump has no samples") }
 
@@ -255,6 +256,10 @@ fn model_result(
     }
   }
 
+  if latest is some(count) {
+    while kept.size > count { _ = kept.remove(0) }
+  }
+
   var stdout = model_report(outlets_of, kept)
   most = limit else return CommandResult { stdout, stderr }
   phases = [0, 1, 2].map(phase => model_phase(phase, outlets_of[phase], kept))
@@ -276,8 +281,10 @@ fn expect_as_modeled(
   tolerance: Int,
   limit: Int? = none,
   devices: [Int] = [],
+  latest: Int? = none,
 ) {
   var options = "-t {tolerance}"
+  if latest is some(count) { options.add(" --last {count}") }
   if limit is some(most) { options.add(" --limit {most}") }
   if not devices.is_empty() {
     options.add(" --add {devices.map(device => "{device}").join(",")}")
@@ -285,7 +292,7 @@ fn expect_as_modeled(
 
   with_tool(() => {
     expect run_command("{options} -", input: dump_of(wiring, samples))
-      == model_result(wiring, samples, tolerance, limit, devices)
+      == model_result(wiring, samples, tolerance, limit, devices, latest)
   })
 }
 
@@ -833,4 +840,58 @@ test "a repeated --last takes its last value" with scenarios {
     result = run_command("--last 1 --last 2 -", input: moved_dump)
     expect result.exit_code == 0 and result.stdout.ends_with("\nAccepted samples: 2\n")
   })
+}
+
+test "a discard among the latest samples doesn't count toward --last" with scenarios {
+  discarded = "sample\n0200: FFFF FFFF 0000\n0300:" + " 0001".repeat(9) + "\n"
+  dump =
+    each(moved_dump + discarded.repeat(2), moved_dump.replace("sample\n", discarded + "sample\n"))
+  options = "--last 2 --limit 8000 --add 1500,1500"
+  with_tool(() => {
+    without = run_command("{options} -", input: moved_dump)
+    result = run_command("{options} -", input: dump)
+    expect without.exit_code == 0 and result.exit_code == 0
+    expect result.stdout == without.stdout
+    expect result.stderr != "" and result.stderr == run_command("-", input: dump).stderr
+  })
+}
+
+test "--last fails as before where no sample is accepted" with scenarios {
+  dump = each(setup, setup + glitch + glitch)
+  with_tool(() => {
+    result = run_command("--last 1 -", input: dump)
+    expect result.exit_code == 1 and result == run_command("-", input: dump)
+  })
+}
+
+test "a sample older than those used changes no load, peak, idle outlet or plan" with scenarios {
+  // It would raise every load and peak, and leave no outlet idle.
+  older = "sample\n0200: FFFF FFFF FFFF\n0300:" + " 0001".repeat(6) + "\n"
+  (head, some(samples)) = spare_dump.cut_text("sample\n") else panic("the dump has samples")
+  dump = "{head}{older.repeat(each(1..=7))}sample\n{samples}"
+  with_tool(() => {
+    without = run_command("--limit 10000 --add 1500,1000 -", input: spare_dump)
+    expect without.exit_code == 0
+    expect run_command("--last 3 --limit 10000 --add 1500,1000 -", input: dump) == without
+  })
+}
+
+// Each stretch of samples has its equipment on other outlets.
+fn expect_latest_as_modeled(seed: Int) {
+  var rng = random.new(seed)
+  unit = [1, 100][rng.below(2)]
+  wiring = irregular_wiring(edit rng, 1 + rng.below(24))
+  var samples = List<Sample>()
+  for _ in 0..1 + rng.below(5) { samples.append(partly_idle_samples(edit rng, wiring, unit)) }
+
+  limit = (1 + rng.below(16)) * unit
+  devices = List.filled_by(rng.below(4), _ => (1 + rng.below(4)) * unit)
+  latest = 1 + rng.below(samples.size + 1)
+  expect_as_modeled(wiring, samples, tolerance: unit, limit, devices, latest)
+}
+
+test "--last matches the model" (seed: Int) with scenarios { expect_latest_as_modeled(seed) }
+
+test "--last matches the model on 200 fixed strips" with scenarios {
+  expect_latest_as_modeled(each(0..200))
 }
