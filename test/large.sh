@@ -119,3 +119,34 @@ END
 
 "$PROGRAM" --limit 65535 --add 100,100,100,100,100,100,100,100,100,100,100,100 dump > report
 tail -n +6 report | diff expected -
+
+# The largest count, which leaves out 200,000 samples. Those have outlet 1 in use, and the rest have
+# it idle. Only the oldest sample that's used gives L2 its peak, and the last one is discarded.
+awk 'BEGIN {
+  print "0000: 4D33 0002\n0100: 0001 0002"
+  for (older = 0; older < 200000; older++) print "sample\n0200: FFFF FFFF FFFF\n0300: FFFF 0000"
+  print "sample\n0200: 03E8 2328 03E8\n0300: 0000 2328"
+  for (used = 1; used < 1000000; used++) print "sample\n0200: 03E8 03E8 03E8\n0300: 0000 03E8"
+  print "sample\n0200: 0000 0000 0000\n0300: 0001 0000"
+}' > dump
+
+cat > expected <<END
+Phase     Load  Outlets
+L1     1000 mA  1
+L2     1000 mA  2
+L3     1000 mA  none
+
+Imbalance: 0%
+Accepted samples: 1000000
+
+L1: peak 1000 mA, headroom 9000 mA, idle outlets 1
+L2: peak 9000 mA, headroom 1000 mA, idle outlets none
+L3: peak 1000 mA, headroom 9000 mA, idle outlets none
+
+Plug 500 mA into outlet 1 on L1
+Imbalance after: 42%
+END
+
+"$PROGRAM" --last 1000000 --limit 10000 --add 500 dump > report 2> discards
+diff expected report
+grep -q "^phase-readout: sample 1200001 discarded" discards
