@@ -164,6 +164,7 @@ fn main() -> u8 {
     }
   }
 
+  prove every Chip.wiring(_) returned wiring { wiring == outcome.tally.wiring }
   prove outcome.tally.accepted.is_empty() == not samples_given()
     .any(sample => is_acceptable(sample, outcome.tally.wiring, options.tolerance))
 

@@ -26,8 +26,37 @@ pub spec fn samples_to_use(
   tolerance: Int,
   latest: SampleCount?,
 ) -> [Sample] {
+  claim result.is_empty() == not samples.any(sample => is_acceptable(sample, wiring, tolerance))
+
   acceptable = samples.filter(sample => is_acceptable(sample, wiring, tolerance))
   if latest is some(count) { acceptable.last_items(count) } else { acceptable }
+}
+
+// Once there are enough later samples, it doesn't matter what came before them.
+pub proof fn older_samples_change_nothing(
+  older: [Sample],
+  later: [Sample],
+  wiring: [Phase],
+  tolerance: Int,
+  count: SampleCount,
+) {
+  require later.count(sample => is_acceptable(sample, wiring, tolerance)) >= count
+  claim samples_to_use(older + later, wiring, tolerance, count)
+    == samples_to_use(later, wiring, tolerance, count)
+}
+
+// Wherever it is in the dump, a discarded sample isn't used, and doesn't push out another.
+pub proof fn a_discard_changes_nothing(
+  earlier: [Sample],
+  discarded: Sample,
+  later: [Sample],
+  wiring: [Phase],
+  tolerance: Int,
+  latest: SampleCount?,
+) {
+  require not is_acceptable(discarded, wiring, tolerance)
+  claim samples_to_use(earlier + [discarded] + later, wiring, tolerance, latest)
+    == samples_to_use(earlier + later, wiring, tolerance, latest)
 }
 
 // The numbers of the samples that aren't acceptable, in order.
@@ -88,6 +117,13 @@ pub fn take_all(edit chip: Chip, tolerance: Tolerance, latest: SampleCount?) -> 
   while chip.next_sample(tally.wiring.size) is some(sample) {
     invariant number == samples_given().size
     invariant are_discards_of(discards, samples_given(), tally.wiring, tolerance)
+    invariant window.map(held => held.size) == latest
+    invariant if window is not none { tally.count == 0 }
+    invariant {
+      acceptable = samples_given().filter(given => is_acceptable(given, tally.wiring, tolerance))
+      acceptable.size + discards.size == number
+        and acceptable == if window is some(held) { held.pushed } else { tally.accepted }
+    }
 
     number += 1
     rejection = if edit window is some(held) {
@@ -100,7 +136,12 @@ pub fn take_all(edit chip: Chip, tolerance: Tolerance, latest: SampleCount?) -> 
   }
 
   if take window is some(held) {
-    for sample in held.into_samples() { _ = tally.add(sample) }
+    samples = held.into_samples()
+    for index, sample in samples {
+      invariant tally.accepted == samples[..index]
+
+      _ = tally.add(sample)
+    }
   }
 
   Outcome { tally, discards }
