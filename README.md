@@ -54,6 +54,31 @@ It exits with 0 if it printed a report, or 4 if that report says there's no room
 - A discarded sample's peak isn't seen, so a phase may have carried more than is shown.
 - An idle outlet may hold equipment that's switched off.
 
+## Using only the latest samples
+    $ tmp/main --last 2 --limit 8000 examples/moved.dump
+    Phase     Load  Outlets
+    L1     6100 mA  1 4 7
+    L2     6000 mA  2 5 8
+    L3     6000 mA  3 6 9
+
+    Imbalance: 1%
+    Accepted samples: 2
+
+    L1: peak 6201 mA, headroom 1799 mA, idle outlets 4 7
+    L2: peak 6100 mA, headroom 1900 mA, idle outlets 5 8
+    L3: peak 6000 mA, headroom 2000 mA, idle outlets 9
+
+`--last COUNT` shows the strip as it is after equipment has moved. It bases the report on the COUNT accepted samples nearest the dump's end, where COUNT is from 1 to 1000000.
+- The loads, the imbalance, the peaks, the idle outlets and the plan all come from those samples, by the rules above. So outlet 4, which was emptied before them, is idle.
+- `Accepted samples:` says how many were used. If there are fewer than COUNT, all of them are.
+- A discarded sample doesn't count toward COUNT.
+- The whole dump is still read. Damage anywhere refuses it, and every discard is explained, however old it is. A run takes up to about a fifth longer.
+
+**Before you rely on it:**
+- An earlier peak isn't seen. Above, L1 had carried 9000 mA, which is over the limit.
+- Nor is equipment that only ran earlier, such as a nightly backup. Its outlet shows as idle, and a plan leaves no room for its load.
+- If the dump ends with many discards, the samples that are used come from before them, and may be old. Look at the discards' numbers on standard error.
+
 ## The dump
 A dump is text, like [examples/rack.dump](examples/rack.dump). A line such as `0200: 1068 0E10` gives values to the registers from that address up. Every number has exactly four hex digits, and `#` starts a comment. A line ends with LF, CR LF or CR. The setup comes first, and a line that says `sample` starts each sample.
 
@@ -70,13 +95,14 @@ Registers have 16 bits, so the most that one reads is 65,535 mA. A dump is damag
 ## What's proved
 The proofs start from the options as they were parsed and from the driver's answers, and hold whatever those are. They end at the text that's handed over to be printed.
 - A sample is accepted exactly when each phase's outlets add up to no more than its total plus the tolerance that you gave.
-- The report's loads and count come from all of the accepted samples, and from no discarded one.
+- The samples that are used are all of the accepted ones. With `--last` they're the latest COUNT of those, or all if there are fewer. No discarded sample changes which are used, and nor does one that's older than them.
+- The report's loads and count come from all of the samples that are used, and from no other.
 - Each outlet is listed once, in the row of the phase that the driver gave for it, and in no other. Each row has its own phase's name and load. Laying the rows out as a table is only tested.
 - The imbalance that's printed follows the formula above. It reads `0%` exactly when the three loads are equal, and `<1%` exactly when they differ and it rounds down to 0.
-- Peaks, headroom and idle outlets follow the rules above, for the limit that you gave. They come from all of the accepted samples, and from no discarded one. Idle outlets are in ascending order.
-- A plan puts each device that you listed on an idle outlet of its own, and never on a phase whose peak plus new devices would exceed the limit. So in no accepted sample would the devices have taken such a phase's total, or its outlets' sum, over the limit.
+- Peaks, headroom and idle outlets follow the rules above, for the limit that you gave. They come from all of the samples that are used, and from no other. Idle outlets are in ascending order.
+- A plan puts each device that you listed on an idle outlet of its own, and never on a phase whose peak plus new devices would exceed the limit. So in none of the samples that are used would the devices have taken such a phase's total, or its outlets' sum, over the limit.
 - It says `No room` exactly when no plan fits. Otherwise no plan that fits has a smaller gap, a tie goes to the phases as said above, and the imbalance afterwards is that of the loads plus the new devices. Putting the phases' lines and the plan into words is only tested.
-- The discards are exactly the samples that weren't accepted. Each gets one message, in order, made from its own number, the first phase that's over, and that phase's sum and total. Putting those into words is only tested.
+- The discards are exactly the samples that weren't accepted, with or without `--last`. Each gets one message, in order, made from its own number, the first phase that's over, and that phase's sum and total. Putting those into words is only tested.
 - The driver is given the whole dump that you named. If it reports damage anywhere, there's no report and no discard is explained.
 - If it reports none, and a sample is accepted, the command tries to write the report, once. Nothing else goes to standard output, apart from what the option parser prints, such as the help.
 - Once the options are parsed, the exit code is 0 or 4 exactly when the report was written, and is then 4 exactly when there's no room. 1, 2 and 3 mean what's said above. Besides the discards, standard error gets one message with those three, and none with 0 or 4.
@@ -92,6 +118,6 @@ Nothing is proved about the C code in driver/ and src/chip.c, so reading the reg
 - On a small dump with any one byte changed, added or lost, and on larger ones with lines changed, the driver has to agree with a plain reader, src/plain_reader.tests.
 - test/sanitizers.sh runs 100,000 mutated dumps through driver/ under the address and undefined-behavior sanitizers. It doesn't cover src/chip.c, and it's skipped where the C compiler has no sanitizers.
 
-Also only tested are parsing the options, including the list of devices, the wording of messages, the table's layout, the order of the outlets in a row and the order in which a plan takes idle outlets. src/main.tests compares all that the command prints for a sound dump with a model, on small strips and on those of 24 to 48 outlets, and with up to six new devices on strips of up to 24. test/large.sh runs the built program on three dumps of 80,000 samples or more, one of them with twelve devices.
+Also only tested are parsing the options, including the list of devices, the wording of messages, the table's layout, the order of the outlets in a row and the order in which a plan takes idle outlets. src/main.tests compares all that the command prints for a sound dump with a model, on small strips and on those of 24 to 48 outlets, and with up to six new devices on strips of up to 24. It does so with `--last` too. test/large.sh runs the built program on four dumps of 80,000 samples or more, one of them with twelve devices and one with `--last 1000000`. Times were measured by hand.
 
 To check it all, run `stet prove --thorough`, and then `stet test --thorough --scripts`.

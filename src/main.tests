@@ -7,6 +7,7 @@ import ./strip { Phase, Sample }
 const readme: Str = embed "../README.md"
 const rack_dump: Str = embed "../examples/rack.dump"
 const spare_dump: Str = embed "../examples/spare.dump"
+const moved_example: Str = embed "../examples/moved.dump"
 
 const setup = "0000: 4D33 0004\n0100: 0001 0002 0003 0001\n"
 
@@ -117,8 +118,11 @@ test "an ordinary tolerance is kept to the milliamp" with scenarios {
 }
 
 test "README.md's examples give what they show" with scenarios {
-  (options, name, dump) =
-    each(("--tolerance 50", "rack", rack_dump), ("--limit 10000 --add 1500", "spare", spare_dump))
+  (options, name, dump) = each(
+    ("--tolerance 50", "rack", rack_dump),
+    ("--limit 10000 --add 1500", "spare", spare_dump),
+    ("--last 2 --limit 8000", "moved", moved_example),
+  )
   with_tool(() => {
     result = run_command("{options} -", input: dump)
     shown = (result.stderr + result.stdout).lines()
