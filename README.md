@@ -90,24 +90,39 @@ A dump is text, like [examples/rack.dump](examples/rack.dump). A line such as `0
 | each sample | 0200 to 0202 | the totals of L1, L2 and L3, in milliamps |
 | each sample | 0300 and up | each outlet's milliamps |
 
-Registers have 16 bits, so the most that one reads is 65,535 mA. A dump is damaged if a register is missing, out of range, out of place or given twice. A run needs about twice the dump's size in memory. 100 MB takes about a second with 256 outlets, and 10 seconds with one, since that's many more samples.
+Registers have 16 bits, so the most that one reads is 65,535 mA. A dump is damaged if a register is missing, out of range, out of place or given twice. A run needs about three times the dump's size in memory. 100 MB takes about a second with 256 outlets, and 10 seconds with one, since that's many more samples.
 
 ## What's proved
-The proofs start from the options as they were parsed and from the driver's answers, and hold whatever those are. They end at the text that's handed over to be printed.
-- A sample is accepted exactly when each phase's outlets add up to no more than its total plus the tolerance that you gave.
-- The samples that are used are all of the accepted ones. With `--last` they're the latest COUNT of those, or all if there are fewer. No discarded sample changes which are used, and nor does one that's older than them.
-- The report's loads and count come from all of the samples that are used, and from no other.
-- Each outlet is listed once, in the row of the phase that the driver gave for it, and in no other. Each row has its own phase's name and load. Laying the rows out as a table is only tested.
-- The imbalance that's printed follows the formula above. It reads `0%` exactly when the three loads are equal, and `<1%` exactly when they differ and it rounds down to 0.
-- Peaks, headroom and idle outlets follow the rules above, for the limit that you gave. They come from all of the samples that are used, and from no other. Idle outlets are in ascending order.
-- A plan puts each device that you listed on an idle outlet of its own, and never on a phase whose peak plus new devices would exceed the limit. So in none of the samples that are used would the devices have taken such a phase's total, or its outlets' sum, over the limit.
-- It says `No room` exactly when no plan fits. Otherwise no plan that fits has a smaller gap, a tie goes to the phases as said above, and the imbalance afterwards is that of the loads plus the new devices. Putting the phases' lines and the plan into words is only tested.
-- The discards are exactly the samples that weren't accepted, with or without `--last`. Each gets one message, in order, made from its own number, the first phase that's over, and that phase's sum and total. Putting those into words is only tested.
-- The driver is given the whole dump that you named. If it reports damage anywhere, there's no report and no discard is explained.
-- If it reports none, and a sample is accepted, the command tries to write the report, once. Nothing else goes to standard output, apart from what the option parser prints, such as the help.
-- Once the options are parsed, the exit code is 0 or 4 exactly when the report was written, and is then 4 exactly when there's no room. 1, 2 and 3 mean what's said above. Besides the discards, standard error gets one message with those three, and none with 0 or 4.
+These rules are proved for any options and any readings that the driver gives. Three jobs around them are only tested:
+- reading the dump's registers, and finding damage in it
+- reading your options, which includes joining the lists of a repeated `--add`
+- laying out the table, and wording the `--limit` lines, the plan and the messages. That includes putting each of their numbers in the right place.
 
-These are about runs that finish. It isn't proved that the program can't panic or run out of memory.
+**Which samples are used**
+- A sample is accepted exactly when each phase's outlets add up to no more than its total plus the tolerance.
+- Every accepted sample is used. With `--last`, only the latest COUNT accepted ones are, or all of them if there are fewer. Older samples and discarded ones don't change which those are.
+- The loads, the count, the peaks, the idle outlets and the plan come from all of the samples that are used, and from no other.
+- Unless the dump is damaged, each discarded sample gets one message, in order, with or without `--last`. It's made from the sample's number, the first phase that's over, and that phase's sum and total. An accepted sample gets none.
+
+**The report**
+- Each phase's row has its own name and load. Each outlet is listed once, in its own phase's row.
+- The printed imbalance follows the formula above. It reads `0%` exactly when the three loads are equal, and `<1%` exactly when they differ and it rounds down to 0.
+- Peaks, headroom and idle outlets follow the rules above. Idle outlets are in ascending order.
+
+**The plan**
+- Each new device gets an idle outlet of its own.
+- On each phase that gets a device, the peak plus the new devices is within the limit. So the devices would have fitted in every sample that's used. That says nothing about a discarded sample, or one that `--last` leaves out.
+- It says `No room` exactly when no plan fits.
+- No plan that fits leaves a smaller gap between the largest and smallest load, and a tie goes to the lower-numbered phases, as said above.
+- The imbalance afterwards is that of the loads plus the new devices.
+
+**Output and exit codes**, once the options have been accepted
+- The driver is given the whole dump that you named. If it finds damage anywhere, there's no report and no discard is explained.
+- If it finds none, and a sample is accepted, the command tries once to write the report. Nothing else goes to standard output, apart from the help.
+- The exit code is 0 or 4 exactly when the report was written, and is then 4 exactly when there's no room. 1, 2 and 3 mean what's said above.
+- Besides the discards, there's one message for standard error with exit code 1, 2 or 3, and none with 0 or 4.
+
+These are about runs that finish. It isn't proved that the program can't crash or run out of memory. If standard error can't be written, its messages are lost, and the exit code doesn't show that.
 
 ## What's checked as it runs
 That the driver gives one current for each outlet is checked on every sample, and the program stops if it doesn't. The driver runs in a sandbox, with no access to your files or the network.
@@ -118,6 +133,6 @@ Nothing is proved about the C code in driver/ and src/chip.c, so reading the reg
 - On a small dump with any one byte changed, added or lost, and on larger ones with lines changed, the driver has to agree with a plain reader, src/plain_reader.tests.
 - test/sanitizers.sh runs 100,000 mutated dumps through driver/ under the address and undefined-behavior sanitizers. It doesn't cover src/chip.c, and it's skipped where the C compiler has no sanitizers.
 
-Also only tested are parsing the options, including the list of devices, the wording of messages, the table's layout, the order of the outlets in a row and the order in which a plan takes idle outlets. src/main.tests compares all that the command prints for a sound dump with a model, on small strips and on those of 24 to 48 outlets, and with up to six new devices on strips of up to 24. It does so with `--last` too. test/large.sh runs the built program on four dumps of 80,000 samples or more, one of them with twelve devices and one with `--last 1000000`. Times were measured by hand.
+Besides the three jobs listed under "What's proved", the order of the outlets in a row is only tested, and so is the order in which a plan takes idle outlets. src/main.tests compares all that the command prints for a sound dump with a model, on small strips and on those of 24 to 48 outlets, and with up to six new devices on strips of up to 24. It does so with `--last` too. test/large.sh runs the built program on four dumps of 80,000 samples or more, one of them with twelve devices and one with `--last 1000000`. Times were measured by hand.
 
 To check it all, run `stet prove --thorough`, and then `stet test --thorough --scripts`.
