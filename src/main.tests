@@ -1,6 +1,7 @@
 // These tests run the real main, and the real C driver, on a simulated machine.
 import random { Rng }
-import server/scenarios { CommandResult, run_command, start_command }
+import sim
+import server/scenarios { CommandResult, run_command, start_command, write_file }
 import ./helpers { dump_of, irregular_wiring }
 import ./strip { Phase, Sample }
 
@@ -898,4 +899,40 @@ test "--last matches the model" (seed: Int) with scenarios { expect_latest_as_mo
 
 test "--last matches the model on 200 fixed strips" with scenarios {
   expect_latest_as_modeled(each(0..200))
+}
+
+// One sample for each of these currents, which outlet 1 draws on L1.
+fn samples_drawing(currents: [u16]) -> List<Sample> {
+  currents.map(current => Sample { outlets: [current, 1000, 1000], totals: [current, 1000, 1000] })
+}
+
+const dump_changed = "the dump changed while it was being read"
+
+// No run in these tests makes this many file operations.
+const last_operation = 24
+
+// Plans for 4000 mA from the file "live", and calls `change` just before that file operation.
+fn plan_while_changed(dump: Str, operation: Int, change: concurrent fn()) -> CommandResult {
+  write_file("live", dump)
+  (result, changed) = sim.pause_at_file_operation(
+    operation,
+    1m,
+    () => run_command("--limit 10000 --add 4000 live"),
+    _ => change(),
+  )
+
+  if operation == last_operation { expect changed is none }
+  result
+}
+
+test "a dump that's overwritten while it's read doesn't hide a load from the plan" with scenarios {
+  idle = List.filled(400, u16(0))
+  before = dump_of(Phase.all, samples_drawing(idle + [9000]))
+  after = dump_of(Phase.all, samples_drawing([9000] + idle))
+  operation = each(1..=last_operation)
+  with_tool(() => {
+    result = plan_while_changed(before, operation, () => write_file("live", after))
+    expect result == refusal(2, dump_changed)
+      or (result.exit_code == 4 and result.stdout.ends_with("\nNo room for this equipment\n"))
+  })
 }
