@@ -1,7 +1,8 @@
 // These tests run the real main, and the real C driver, on a simulated machine.
+import file_details
 import random { Rng }
 import sim
-import server/scenarios { CommandResult, run_command, start_command, write_file }
+import server/scenarios { CommandResult, main_host, run_command, start_command, write_file }
 import ./helpers { dump_of, irregular_wiring }
 import ./strip { Phase, Sample }
 
@@ -934,5 +935,72 @@ test "a dump that's overwritten while it's read doesn't hide a load from the pla
     result = plan_while_changed(before, operation, () => write_file("live", after))
     expect result == refusal(2, dump_changed)
       or (result.exit_code == 4 and result.stdout.ends_with("\nNo room for this equipment\n"))
+  })
+}
+
+// Two versions of a dump, of up to 40 KB each. Either may be the longer. They differ in a few
+// samples, so they often begin alike.
+fn two_versions(edit rng: Rng) -> (List<Sample>, List<Sample>) {
+  var before = List.filled(1 + rng.below(800), u16(0))
+  var after = List.filled([before.size, 1 + rng.below(800)][rng.below(2)], u16(0))
+  before[rng.below(before.size)] = u16(1 + rng.below(9000))
+  after[rng.below(after.size)] = u16(1 + rng.below(9000))
+  (samples_drawing(before), samples_drawing(after))
+}
+
+fn modeled_plan(samples: [Sample]) -> CommandResult {
+  model_result(Phase.all, samples, tolerance: 0, limit: 10_000, devices: [4000], latest: none)
+}
+
+test "an overwritten dump gives the answer for one whole version, or is refused" with scenarios {
+  var rng = random.new(each(0..12))
+  (before, after) = two_versions(edit rng)
+  dump = dump_of(Phase.all, after)
+  keeps_time = rng.below(2) == 0
+  operation = each(1..=last_operation)
+  with_tool(() => {
+    result = plan_while_changed(dump_of(Phase.all, before), operation, () => {
+      modified = main_host().run_function(() => io.open("live").stat().modified)
+      write_file("live", dump)
+      if keeps_time {
+        main_host().run_function(() => file_details.set_times("live", modified, modified))
+      }
+    })
+
+    expect [modeled_plan(before), modeled_plan(after), refusal(2, dump_changed)].has(result)
+  })
+}
+
+// The first two operations open the file and look at it. No program could tell if the overwriting
+// had stalled before then, nor tell it from appending once it's past the old dump's end.
+test "a dump that's left half overwritten during a run is never reported on" with scenarios {
+  var rng = random.new(each(0..12))
+  (before, after) = two_versions(edit rng)
+  written = after[..rng.below(min(before.size, after.size))]
+
+  // cp empties the file first, while dd conv=notrunc leaves what it hasn't reached.
+  left = if rng.below(2) == 0 { [] } else { before[written.size..] }
+  half_done = dump_of(Phase.all, written + left)
+  operation = each(3..=last_operation)
+  with_tool(() => {
+    result =
+      plan_while_changed(dump_of(Phase.all, before), operation, () => write_file("live", half_done))
+    expect result == modeled_plan(before) or result == refusal(2, dump_changed)
+  })
+}
+
+test "a dump that's appended to, or replaced by renaming, is never refused" with scenarios {
+  var rng = random.new(each(0..4))
+  (before, other) = two_versions(edit rng)
+  is_renamed = each(false, true)
+  after = if is_renamed { other } else { before + other }
+  operation = each(1..=last_operation)
+  with_tool(() => {
+    result = plan_while_changed(dump_of(Phase.all, before), operation, () => {
+      write_file(if is_renamed { "next" } else { "live" }, dump_of(Phase.all, after))
+      if is_renamed { main_host().run_function(() => io.rename("next", "live")) }
+    })
+
+    expect result == modeled_plan(before) or result == modeled_plan(after)
   })
 }
