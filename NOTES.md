@@ -14,6 +14,7 @@
 8. It says "No room" only if no plan fits, and no plan that fits is more even than the one printed.
 9. With `--last`, a sample older than those used changes no load, peak, idle outlet or plan.
 10. `--last` changes nothing on standard error, and damage anywhere still refuses the dump.
+11. A report is of one whole version of the dump's file, as far as a change can be seen. Appending to it, or renaming over it, never counts as a change.
 
 ## Other rules
 - The imbalance comes from the three loads as they're printed, so `0%` doesn't say that any one sample's phases were equal. No worst sample is shown.
@@ -24,6 +25,8 @@
 - A discard's message names only the first phase that's over.
 - Damage anywhere refuses the whole dump. Only the first damage that's found is reported, and no discards are. Within the setup or one sample, that needn't be on the earliest line: an unreadable line or a repeated register is found first, then a register that's missing or out of range, and then one that doesn't belong. A missing register is reported at the line where its sample or the setup begins.
 - A dump has no end marker. One that's cut off between samples, even inside a comment, reads as a shorter dump.
+- A dump that's being appended to is read up to where it ends when the reading gets there.
+- A dump whose time changes during the read, but which doesn't grow within 0.1 seconds, is refused as changed, even if it was only touched.
 - A dump that starts with a byte-order mark is refused as damaged.
 - A peak can be above 65,535 mA, since the tolerance lets a phase's outlets add up to more than its total.
 - The numbers in `--add` are digits alone, with no sign. Leading zeros are allowed, and aren't printed.

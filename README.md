@@ -19,7 +19,7 @@ Build it with `stet build`, which needs a C compiler. That writes tmp/main, and 
 - The imbalance is the largest load minus the smallest, times 100, divided by their mean and rounded down. `0%` means that the loads are equal, and a difference that would round down to 0 is shown as `<1%`.
 - Discards are explained on standard error, and are no part of the report.
 
-It exits with 0 if it printed a report, or 4 if that report says there's no room for new equipment. It exits with 1 if no sample was accepted, 2 for a wrong option or a dump that's unreadable or damaged, and 3 if the report couldn't be written. If memory runs out or the driver crashes, it stops with 101 or 102.
+It exits with 0 if it printed a report, or 4 if that report says there's no room for new equipment. It exits with 1 if no sample was accepted, 2 for a wrong option or a dump that's unreadable, damaged or changed while it was being read, and 3 if the report couldn't be written. If memory runs out or the driver crashes, it stops with 101 or 102.
 
 ## Adding equipment
     $ tmp/main --limit 10000 --add 1500 examples/spare.dump
@@ -91,6 +91,12 @@ A dump is text, like [examples/rack.dump](examples/rack.dump). A line such as `0
 | each sample | 0300 and up | each outlet's milliamps |
 
 Registers have 16 bits, so the most that one reads is 65,535 mA. A dump is damaged if a register is missing, out of range, out of place or given twice. A run needs about three times the dump's size in memory. 100 MB takes about a second with 256 outlets, and 10 seconds with one, since that's many more samples.
+
+**To replace a dump, write the new one under another name and rename it,** as `mv` does. That's safe during a run, and so is appending, though a sample that's half written counts as damage. If a dump is overwritten in place while it's being read, you get a report on one whole version, or exit code 2 and `the dump changed while it was being read`. That goes for `- < FILE` too. But some changes can't be seen, and then the report may be of a dump that's half written:
+- An overwrite that began before the run, and writes nothing during the moment that the dump is read.
+- An overwrite that only makes the file longer during that moment, which looks like appending. `cp` does that once it has emptied the file.
+- A change that's undone, or that a network disk hasn't shown yet.
+- Any change to a file that reaches the program through a pipe, or on a standard input that's partly read or open for writing too.
 
 ## What's proved
 These rules are proved for any options and any readings that the driver gives. Three jobs around them are only tested:

@@ -5,6 +5,7 @@ import io
 import system
 import ./capacity { Milliamps }
 import ./chip { Chip, DamagedDump }
+import ./dump_file { DumpChanged }
 import ./equipment { Equipment, max_devices }
 import ./report { Report }
 import ./sampling { Discard, Outcome, are_discards_of, samples_given, samples_to_use }
@@ -39,25 +40,15 @@ fn Options.devices(self) -> List<Milliamps> { @add.flat_map(list => list.devices
 
 fn read_chip(options: Options) -> Outcome {
   // The driver gets all of the dump that the user named, and nothing else.
-  claim before io.reader_or_stdin(path) { path == options.dump.path() }
-  claim before io.Reader.read_all(reader, _) {
-    any io.reader_or_stdin(_) returned opened { identical(reader, opened) }
-  }
-
-  claim before Chip.open(dump) {
-    last io.Reader.read_all returned contents and dump == contents
-  }
+  claim before dump_file.read(path) { path == options.dump.path() }
+  claim before Chip.open(dump) { last dump_file.read returned contents and dump == contents }
 
   claim Chip.open.calls.size <= 1
 
-  // A dump is refused only if it can't be read, or the driver finds damage.
-  claim fails
-    == (io.reader_or_stdin failed _
-      or io.Reader.read_all failed _
-      or Chip.open failed _
-      or Chip.next_sample failed _)
+  // A dump is refused only if it can't be read, it changes meanwhile, or the driver finds damage.
+  claim fails == (dump_file.read failed _ or Chip.open failed _ or Chip.next_sample failed _)
 
-  var chip = Chip.open(io.reader_or_stdin(options.dump.path()).read_all())
+  var chip = Chip.open(dump_file.read(options.dump.path()))
   sampling.take_all(edit chip, options.tolerance, options.latest)
 }
 
@@ -159,6 +150,7 @@ fn main() -> u8 {
   outcome = read_chip(options) catch e {
     return match e {
       io.Error(error) => io.report(2, "phase-readout: {error}")
+      DumpChanged(_) => io.report(2, "phase-readout: the dump changed while it was being read")
       DamagedDump(damage) =>
         io.report(2, "phase-readout: line {damage.line}: {system.unquoted_line(damage.message)}")
     }

@@ -910,7 +910,7 @@ fn samples_drawing(currents: [u16]) -> List<Sample> {
 const dump_changed = "the dump changed while it was being read"
 
 // No run in these tests makes this many file operations.
-const last_operation = 24
+const last_operation = 16
 
 // Plans for 4000 mA from the file "live", and calls `change` just before that file operation.
 fn plan_while_changed(dump: Str, operation: Int, change: concurrent fn()) -> CommandResult {
@@ -1000,6 +1000,29 @@ test "a dump that's appended to, or replaced by renaming, is never refused" with
       write_file(if is_renamed { "next" } else { "live" }, dump_of(Phase.all, after))
       if is_renamed { main_host().run_function(() => io.rename("next", "live")) }
     })
+
+    expect result == modeled_plan(before) or result == modeled_plan(after)
+  })
+}
+
+test "an append that has set the dump's time, but not yet its size, isn't refused" with scenarios {
+  before = samples_drawing([0])
+  after = samples_drawing([0, 9000])
+  operation = each(1..=last_operation)
+  with_tool(() => {
+    write_file("live", dump_of(Phase.all, before))
+    (result, _) = sim.pause_at_file_operation(
+      operation,
+      1m,
+      () => {
+        process = start_command("--limit 10000 --add 4000 live")
+        scenarios.wait(50ms)
+        write_file("live", dump_of(Phase.all, after))
+        exit_code = process.wait_for_exit(1m) else panic("the command ends")
+        CommandResult { exit_code, stdout: process.stdout(), stderr: process.stderr() }
+      },
+      _ => write_file("live", dump_of(Phase.all, before)),
+    )
 
     expect result == modeled_plan(before) or result == modeled_plan(after)
   })
