@@ -1027,3 +1027,15 @@ test "an append that has set the dump's time, but not yet its size, isn't refuse
     expect result == modeled_plan(before) or result == modeled_plan(after)
   })
 }
+
+const thousands_comma = "--add: leave out a thousands comma, as in 1800, or give such devices"
+  + " separately, as in --add 50 --add 800 (see --help)"
+
+test "a thousands comma doesn't make two small devices out of a large one" with scenarios {
+  list = each("1,800", "1500,12,050,2000", "2,000")
+  with_tool(() => {
+    expect run_command("--limit 10000 --add 1800 -", input: spare_dump).exit_code == 4
+    expect run_command("--limit 10000 --add {list} -", input: spare_dump)
+      == refusal(2, thousands_comma)
+  })
+}
