@@ -1039,3 +1039,59 @@ test "a thousands comma doesn't make two small devices out of a large one" with 
       == refusal(2, thousands_comma)
   })
 }
+
+test "no current that's written with a thousands comma is ever planned for" (
+  earlier: Milliamps?,
+  thousands: Milliamps,
+  later: Milliamps?,
+) with scenarios {
+  var list = max(thousands, 1000).with_commas()
+  if earlier is some(device) { list = "{device},{list}" }
+  if later is some(device) { list = "{list},{device}" }
+  with_tool(() => {
+    expect run_command("--limit 65535 --add {list} -", input: spare_dump)
+      == refusal(2, thousands_comma)
+  })
+}
+
+test "a list is refused just where three digits directly follow one or two" with scenarios {
+  widths = [each(1..=5), each(1..=5), each(1..=5)]
+  numbers = widths.map(width => 7.zero_pad(width))
+  with_tool(() => {
+    separate = run_command("--limit 20000 --add {numbers.join(" --add ")} -", input: spare_dump)
+    joined = run_command("--limit 20000 --add {numbers.join(",")} -", input: spare_dump)
+    is_refused = widths is [1 | 2, 3, _] | [_, 1 | 2, 3]
+    expect separate.exit_code == 0
+    expect joined == if is_refused { refusal(2, thousands_comma) } else { separate }
+  })
+}
+
+test "small devices can be given separately, or where no comma could be a thousands comma"
+    with scenarios {
+  nine_outlets = dump_of(List.filled_by(9, outlet => Phase.all[outlet % 3]), [
+    Sample { outlets: [3000, 2000, 2500, 0, 0, 0, 0, 0, 0], totals: [3000, 2000, 2500] },
+  ])
+  with_tool(() => {
+    separate = run_command("--limit 10000 --add 50 --add 800 -", input: spare_dump)
+    expect separate.exit_code == 0 and separate.stdout.ends_with("""
+
+      Plug 50 mA into outlet 5 on L2
+      Plug 800 mA into outlet 6 on L3
+      Imbalance after: 53%
+
+      """)
+
+    joined = run_command("--limit 10000 --add 100,800,50,1200,5,20 -", input: nine_outlets)
+    expect joined.exit_code == 0 and joined.stdout.ends_with("""
+
+      Plug 100 mA into outlet 4 on L1
+      Plug 800 mA into outlet 6 on L3
+      Plug 50 mA into outlet 7 on L1
+      Plug 1200 mA into outlet 5 on L2
+      Plug 5 mA into outlet 9 on L3
+      Plug 20 mA into outlet 8 on L2
+      Imbalance after: 4%
+
+      """)
+  })
+}
