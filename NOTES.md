@@ -15,6 +15,7 @@
 9. With `--last`, a sample older than those used changes no load, peak, idle outlet or plan.
 10. `--last` changes nothing on standard error, and damage anywhere still refuses the dump.
 11. A report is of one whole version of the dump's file, as far as a change can be seen. Appending to it, or renaming over it, never counts as a change.
+12. A current that's written with a thousands comma is never taken for two devices.
 
 ## Other rules
 - The imbalance comes from the three loads as they're printed, so `0%` doesn't say that any one sample's phases were equal. No worst sample is shown.
@@ -29,7 +30,7 @@
 - A dump whose time changes during the read, but which doesn't grow within 0.1 seconds, is refused as changed, even if it was only touched.
 - A dump that starts with a byte-order mark is refused as damaged.
 - A peak can be above 65,535 mA, since the tolerance lets a phase's outlets add up to more than its total.
-- The numbers in `--add` are digits alone, with no sign. Leading zeros are allowed, and aren't printed.
+- The numbers in `--add` are digits alone, with no sign. Leading zeros are allowed, and aren't printed. They count as digits in the rule against a thousands comma, so `1,050` is refused and `1,0800` is two devices.
 - The lists of a repeated `--add` are joined in order, and may have 12 devices in all. A repeated `--tolerance`, `--limit` or `--last` takes its last value.
 - Whatever COUNT is, a run with `--last` takes at most about twice as long as one without.
 - A wrong option is reported before the dump is read.

@@ -44,6 +44,7 @@ It exits with 0 if it printed a report, or 4 if that report says there's no room
 - An outlet is idle if it reads 0 in every accepted sample.
 
 `--add LIST` gives the milliamps of each new device, such as `1500,800,800`: 1 to 12 whole numbers from 1 to 65535, with only a comma between them. It needs `--limit`, and adds a plan. Twelve devices take about 0.2 seconds more.
+- A list is refused if a number written with one or two digits is directly followed by one written with exactly three, as in `1,800` or `12,050`. Leave out a thousands comma, as in `--add 1800`, or give such devices separately, as in `--add 50 --add 800`.
 - A plan gives every device an idle outlet of its own. It fits if, on each phase that gets a device, the peak plus the new devices is no more than the limit. So above, L3 has the lightest load but can't take 1500 mA.
 - Of the plans that fit, you get the one with the least gap between the largest and smallest load afterwards. That's the printed load plus the new devices.
 - A tie puts the first device on the lowest-numbered phase, then the second, and so on. A phase's devices take its idle outlets in ascending order.

@@ -14,7 +14,9 @@ import ./window { SampleCount }
 
 // The lists of a repeated --add are joined, since keeping only the last would lose devices.
 type Additions = List<Equipment>
-  where it.flat_map(list => list.devices).size <= max_devices, "takes at most 12 devices in all"
+  where it.all(list => list is :listed(_)),
+    "leave out a thousands comma, or give such devices separately, as in --add 50 --add 800",
+    it.flat_map(list => list.devices()).size <= max_devices, "takes at most 12 devices in all"
 
 // Shows how evenly a power strip's three phases are loaded, and where new equipment can go.
 data Options {
@@ -36,7 +38,7 @@ Options is cli.Cli {
   add as "--add LIST"
 }
 
-fn Options.devices(self) -> List<Milliamps> { @add.flat_map(list => list.devices) }
+fn Options.devices(self) -> List<Milliamps> { @add.flat_map(list => list.devices()) }
 
 fn read_chip(options: Options) -> Outcome {
   // The driver gets all of the dump that the user named, and nothing else.

@@ -615,9 +615,9 @@ test "a list has 1 to 12 numbers from 1 to 65535, with only a comma between them
 
 test "a repeated --add loses no device, and can't get past twelve" with scenarios {
   with_tool(() => {
-    joined = run_command("--limit 20000 --add 1,800,5 -", input: spare_dump)
+    joined = run_command("--limit 20000 --add 1,0800,5 -", input: spare_dump)
     expect joined.exit_code == 0
-    expect run_command("--limit 20000 --add 1,0800 --add 5 -", input: spare_dump) == joined
+    expect run_command("--limit 20000 --add 1 --add 800,5 -", input: spare_dump) == joined
   })
 
   expect_wrong_option("--limit 10000 --add 1,1,1,1,1,1 --add 1,1,1,1,1,1,1", "--add")
@@ -1028,8 +1028,8 @@ test "an append that has set the dump's time, but not yet its size, isn't refuse
   })
 }
 
-const thousands_comma = "--add: leave out a thousands comma, as in 1800, or give such devices"
-  + " separately, as in --add 50 --add 800 (see --help)"
+const thousands_comma = "--add: leave out a thousands comma, or give such devices separately,"
+  + " as in --add 50 --add 800 (see --help)"
 
 test "a thousands comma doesn't make two small devices out of a large one" with scenarios {
   list = each("1,800", "1500,12,050,2000", "2,000")
