@@ -1095,3 +1095,75 @@ test "small devices can be given separately, or where no comma could be a thousa
       """)
   })
 }
+
+// Outlet 4 starts to draw 8001 mA, which puts L1's outlets 1 mA over its total.
+const outlet_idle = "sample\n0200: 03E8 1388 1388\n0300: 03E8 1388 1388 0000\n"
+const outlet_in_use = "sample\n0200: 2328 1388 1388\n0300: 03E8 1388 1388 1F41\n"
+
+// What standard error holds if the samples with these numbers are outlet_in_use.
+fn warned(numbers: [Int], sample_count: Int, latest_accepted: Int) -> Text {
+  discards = numbers.map(
+    number => "phase-readout: sample {number} discarded: L1's outlets add up to 9001 mA,"
+      + " over its total of 9000 mA plus 0 mA\n"
+  )
+
+  "{discards.join("")}phase-readout: warning: discarded {numbers.size} of {sample_count} samples,"
+    + " so a peak may be higher and an idle outlet in use;"
+    + " the latest accepted is sample {latest_accepted}\n"
+}
+
+test "a plan that leaves out a discarded load comes with a warning" with scenarios {
+  (option, discard_count) = each(("", 1), ("--last 1", 60))
+  stdout = """
+    Phase     Load  Outlets
+    L1     1000 mA  1 4
+    L2     5000 mA  2
+    L3     5000 mA  3
+
+    Imbalance: 109%
+    Accepted samples: 1
+
+    L1: peak 1000 mA, headroom 9000 mA, idle outlets 4
+    L2: peak 5000 mA, headroom 5000 mA, idle outlets none
+    L3: peak 5000 mA, headroom 5000 mA, idle outlets none
+
+    Plug 4000 mA into outlet 4 on L1
+    Imbalance after: 0%
+
+    """
+  stderr = warned(List.filled_by(discard_count, index => index + 2), discard_count + 1, 1)
+  dump = setup + outlet_idle + outlet_in_use.repeat(discard_count)
+  with_tool(() => {
+    expect run_command("{option} --limit 10000 --add 4000 -", input: dump)
+      == CommandResult { stdout, stderr }
+  })
+}
+
+test "the warning's numbers are of the whole dump, and it needs no --add" with scenarios {
+  third = outlet_idle.replace("03E8", "04B0")
+  dump = setup + outlet_in_use + outlet_idle + third + outlet_in_use + outlet_in_use
+  with_tool(() => {
+    result = run_command("--last 1 --limit 10000 -", input: dump)
+    expect result.exit_code == 0 and result.stderr == warned([1, 4, 5], 5, 3)
+    expect result.stdout == run_command("--limit 10000 -", input: setup + third).stdout
+  })
+}
+
+test "the warning leaves the exit code at 4 where there's no room" with scenarios {
+  dump = setup + outlet_in_use + outlet_in_use + outlet_idle
+  with_tool(() => {
+    result = run_command("--limit 4999 --add 4000 -", input: dump)
+    expect result.exit_code == 4 and result.stderr == warned([1, 2], 3, 3)
+    expect result.stdout.ends_with("\nNo room for this equipment\n")
+  })
+}
+
+test "there's no warning if no sample is discarded, or if all are" with scenarios {
+  options = "--limit 10000 --add 4000"
+  with_tool(() => {
+    tolerated = run_command("--tolerance 1 {options} -", input: setup + outlet_idle + outlet_in_use)
+    expect tolerated.exit_code == 4 and tolerated.stderr == ""
+    expect run_command("{options} -", input: setup + outlet_in_use)
+      == run_command("-", input: setup + outlet_in_use)
+  })
+}
