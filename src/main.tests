@@ -241,6 +241,7 @@ fn model_result(
   if samples.is_empty() { return refusal(1, "the dump has no samples") }
 
   var outlets_of = List.filled(3, List<Int>()), kept = List<Sample>(), stderr = ""
+  var latest_kept = 0
   for outlet, phase in wiring { outlets_of[Int(phase)].push(outlet) }
 
   for index, sample in samples {
@@ -252,6 +253,7 @@ fn model_result(
       )
     } else {
       kept.push(sample)
+      latest_kept = index + 1
     }
   }
 
@@ -260,6 +262,12 @@ fn model_result(
       exit_code: 1,
       stderr: "{stderr}phase-readout: every sample was discarded\n",
     }
+  }
+
+  if limit is not none and kept.size < samples.size {
+    stderr.add("phase-readout: warning: discarded {samples.size - kept.size} of {samples.size}")
+    stderr.add(" samples, so a peak may be higher and an idle outlet in use;")
+    stderr.add(" the latest accepted is sample {latest_kept}\n")
   }
 
   if latest is some(count) {
