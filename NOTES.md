@@ -1,7 +1,7 @@
 # Notes
 
 ## Open questions
-**Does a discarded sample count toward `--last COUNT`?** The ticket says "the latest COUNT samples". If it counted, a discarded sample would push an accepted one out and so change the figures, against rule 2. So the report uses the latest COUNT accepted samples. If samples 1 to 3 are accepted and 4 is discarded, `--last 2` uses 2 and 3. The cost is that after a long run of discards, the report is of older samples than COUNT suggests. The alternative is to use only sample 3, which would need rule 2 changed.
+None.
 
 ## Rules that must always hold
 1. A sample is accepted exactly when, on each phase, the outlets add up to no more than the phase's total plus the tolerance.
@@ -16,6 +16,7 @@
 10. `--last` changes nothing on standard error, and damage anywhere still refuses the dump.
 11. A report is of one whole version of the dump's file, as far as a change can be seen. Appending to it, or renaming over it, never counts as a change.
 12. A current that's written with a thousands comma is never taken for two devices.
+13. With `--limit`, no report comes from a dump with a discarded sample unless the warning was written.
 
 ## Other rules
 - The imbalance comes from the three loads as they're printed, so `0%` doesn't say that any one sample's phases were equal. No worst sample is shown.

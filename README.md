@@ -42,6 +42,9 @@ It exits with 0 if it printed a report, or 4 if that report says there's no room
 - In one sample, a phase draws its total, or its outlets' sum if that's higher. Its peak is its highest draw in any accepted sample.
 - Headroom is the limit minus the peak. A peak above the limit shows as `over by`, which doesn't change the exit code.
 - An outlet is idle if it reads 0 in every accepted sample.
+- If some samples are accepted and some discarded, a warning follows the discards on standard error. Its numbers are of the whole dump, even with `--last`, and it doesn't change the exit code.
+
+      phase-readout: warning: discarded 60 of 61 samples, so a peak may be higher and an idle outlet in use; the latest accepted is sample 1
 
 `--add LIST` gives the milliamps of each new device, such as `1500,800,800`: 1 to 12 whole numbers from 1 to 65535, with only a comma between them. It needs `--limit`, and adds a plan. Twelve devices take about 0.2 seconds more.
 - A list is refused if a number written with one or two digits is directly followed by one written with exactly three, as in `1,800` or `12,050`. Leave out a thousands comma, as in `--add 1800`, or give such devices separately, as in `--add 50 --add 800`.
@@ -52,7 +55,7 @@ It exits with 0 if it printed a report, or 4 if that report says there's no room
 
 **Before you plug anything in:**
 - The limit is used as given, with no safety margin. Take any margin off it yourself.
-- A discarded sample's peak isn't seen, so a phase may have carried more than is shown.
+- A discarded sample's peak isn't seen, so a phase may have carried more than is shown, and an idle outlet may be in use. That's what the warning is for.
 - An idle outlet may hold equipment that's switched off.
 
 ## Using only the latest samples
@@ -78,7 +81,7 @@ It exits with 0 if it printed a report, or 4 if that report says there's no room
 **Before you rely on it:**
 - An earlier peak isn't seen. Above, L1 had carried 9000 mA, which is over the limit.
 - Nor is equipment that only ran earlier, such as a nightly backup. Its outlet shows as idle, and a plan leaves no room for its load.
-- If the dump ends with many discards, the samples that are used come from before them, and may be old. Look at the discards' numbers on standard error.
+- If the dump ends with many discards, the samples that are used come from before them, and may be old. Look at the discards' numbers on standard error. With `--limit`, the warning names the latest accepted sample.
 
 ## The dump
 A dump is text, like [examples/rack.dump](examples/rack.dump). A line such as `0200: 1068 0E10` gives values to the registers from that address up. Every number has exactly four hex digits, and `#` starts a comment. A line ends with LF, CR LF or CR. The setup comes first, and a line that says `sample` starts each sample.

@@ -8,8 +8,10 @@ import ./chip { Chip, DamagedDump }
 import ./dump_file { DumpChanged }
 import ./equipment { Equipment, max_devices }
 import ./report { Report }
-import ./sampling { Discard, Outcome, are_discards_of, samples_given, samples_to_use }
-import ./strip { Tolerance, is_acceptable }
+import ./sampling {
+  Discard, Outcome, are_discards_of, is_latest_acceptable, samples_given, samples_to_use,
+}
+import ./strip { Phase, Tolerance, is_acceptable }
 import ./window { SampleCount }
 
 // The lists of a repeated --add are joined, since keeping only the last would lose devices.
@@ -72,9 +74,24 @@ fn print_discards(discards: [Discard], tolerance: Tolerance) {
   for discard in discards { io.print_error(explain(discard, tolerance)) }
 }
 
+fn print_warning(outcome: Outcome) {
+  io.print_error(
+    "phase-readout: warning: discarded {outcome.discards.size} of {outcome.sample_count} samples,"
+      + " so a peak may be higher and an idle outlet in use;"
+      + " the latest accepted is sample {outcome.latest_accepted}"
+  )
+}
+
 // Whether the driver opened the dump and read to its end, and found no damage.
 spec fn is_read_to_end() -> Bool {
   Chip.open never failed and Chip.next_sample never failed and last Chip.next_sample returned none
+}
+
+// Whether there's a limit, and some samples are acceptable and some aren't.
+spec fn needs_warning(options: Options, wiring: [Phase]) -> Bool {
+  options.limit is not none
+    and samples_given().any(sample => is_acceptable(sample, wiring, options.tolerance))
+    and samples_given().any(sample => not is_acceptable(sample, wiring, options.tolerance))
 }
 
 fn main() -> u8 {
@@ -82,8 +99,9 @@ fn main() -> u8 {
   claim never uses Stdout except [io.write_stdout, cli.read, cli.report]
   claim io.write_stdout.calls.size <= 1
 
-  // Besides the discards, standard error gets one message if there's no report, and else nothing.
-  claim never uses Log except [print_discards, io.report, cli.report]
+  // Besides the discards and the warning, standard error gets one message, and only if there's no
+  // report.
+  claim never uses Log except [print_discards, print_warning, io.report, cli.report]
   claim if cli.read<Options> returned _ {
     io.report.calls.size == if result == 0 or result == 4 { 0 } else { 1 }
   }
@@ -120,6 +138,25 @@ fn main() -> u8 {
       and tolerance == options.tolerance
       and last Chip.wiring returned wiring
       and are_discards_of(discards, samples_given(), wiring, tolerance)
+  }
+
+  // With a limit, no report leaves out a discarded sample unless the warning came first.
+  claim before io.write_stdout(_) {
+    last cli.read<Options> returned options
+      and last Chip.wiring returned wiring
+      and (print_warning returned _) == needs_warning(options, wiring)
+  }
+
+  // The warning comes once, after the discards, and its numbers are of the whole dump.
+  claim print_warning.calls.size <= 1
+  claim before print_warning(outcome) {
+    print_discards returned _
+      and last cli.read<Options> returned options
+      and last Chip.wiring returned wiring
+      and needs_warning(options, wiring)
+      and outcome.sample_count == samples_given().size
+      and are_discards_of(outcome.discards, samples_given(), wiring, options.tolerance)
+      and is_latest_acceptable(outcome.latest_accepted, samples_given(), wiring, options.tolerance)
   }
 
   // A sound dump with an acceptable sample always gives a report, and one without exits with 1.
@@ -170,6 +207,8 @@ fn main() -> u8 {
 
     return io.report(1, "phase-readout: every sample was discarded")
   }
+
+  if options.limit is not none and not outcome.discards.is_empty() { print_warning(outcome) }
 
   io.write_stdout(report.to_text()) catch e {
     return io.report(3, "phase-readout: the report was lost: {e}")

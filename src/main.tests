@@ -866,7 +866,8 @@ test "a discard among the latest samples doesn't count toward --last" with scena
     result = run_command("{options} -", input: dump)
     expect without.exit_code == 0 and result.exit_code == 0
     expect result.stdout == without.stdout
-    expect result.stderr != "" and result.stderr == run_command("-", input: dump).stderr
+    expect result.stderr != ""
+      and result.stderr == run_command("--limit 8000 -", input: dump).stderr
   })
 }
 

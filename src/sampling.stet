@@ -8,7 +8,8 @@ import ./window { SampleCount, Window }
 // A sample that was left out. Samples are numbered from 1.
 pub data Discard { number: Int, excess: Excess }
 
-pub data Outcome { tally: Tally, discards: List<Discard> }
+// The last two are of the whole dump. `latest_accepted` is a sample's number, or 0 if there's none.
+pub data Outcome { tally: Tally, discards: List<Discard>, sample_count: Int, latest_accepted: Int }
 
 spec fn listed(answer: Sample??) -> [Sample] {
   if answer is some(some(sample)) { [sample] } else { [] }
@@ -81,6 +82,18 @@ pub spec fn are_discards_of(
     }
 }
 
+// Whether the sample with this number is acceptable, and no later one is. 0 says that none is.
+pub spec fn is_latest_acceptable(
+  number: Int,
+  samples: [Sample],
+  wiring: [Phase],
+  tolerance: Int,
+) -> Bool {
+  0 <= number <= samples.size
+    and (number == 0 or is_acceptable(samples[number - 1], wiring, tolerance))
+    and every later in number..samples.size { not is_acceptable(samples[later], wiring, tolerance) }
+}
+
 // A discarded sample stays out of the window, where it would push out an accepted one.
 fn hold_if_acceptable(edit window: Window, take sample: Sample, tally: Tally) -> Excess? {
   if sample.first_excess(tally.wiring, tally.tolerance) is some(excess) { return excess }
@@ -107,16 +120,27 @@ pub fn take_all(edit chip: Chip, tolerance: Tolerance, latest: SampleCount?) -> 
     result.tally.count == if latest is some(count) { min(kept, count) } else { kept }
   }
 
+  claim if succeeds {
+    result.sample_count == samples_given().size
+      and is_latest_acceptable(
+        result.latest_accepted,
+        samples_given(),
+        result.tally.wiring,
+        tolerance,
+      )
+  }
+
   claim if succeeds { last Chip.next_sample returned none }
   claim if succeeds {
     last Chip.wiring returned wiring and result.tally.wiring == wiring
   }
 
   var tally = Tally(chip.wiring(), tolerance), discards = List<Discard>()
-  var window = latest.map(count => Window(count)), number = 0
+  var window = latest.map(count => Window(count)), number = 0, latest_accepted = 0
   while chip.next_sample(tally.wiring.size) is some(sample) {
     invariant number == samples_given().size
     invariant are_discards_of(discards, samples_given(), tally.wiring, tolerance)
+    invariant is_latest_acceptable(latest_accepted, samples_given(), tally.wiring, tolerance)
     invariant window.map(held => held.size) == latest
     invariant if window is not none { tally.count == 0 }
     invariant {
@@ -132,7 +156,11 @@ pub fn take_all(edit chip: Chip, tolerance: Tolerance, latest: SampleCount?) -> 
       tally.add(sample)
     }
 
-    if rejection is some(excess) { discards.push(Discard { number, excess }) }
+    if rejection is some(excess) {
+      discards.push(Discard { number, excess })
+    } else {
+      latest_accepted = number
+    }
   }
 
   if take window is some(held) {
@@ -144,5 +172,5 @@ pub fn take_all(edit chip: Chip, tolerance: Tolerance, latest: SampleCount?) -> 
     }
   }
 
-  Outcome { tally, discards }
+  Outcome { tally, discards, sample_count: number, latest_accepted }
 }
