@@ -1176,3 +1176,11 @@ test "there's no warning if no sample is discarded, or if all are" with scenario
       == run_command("-", input: setup + outlet_in_use)
   })
 }
+
+test "if the discards can't be written, there's no report" with scenarios {
+  with_tool(() => {
+    Stderr.write.answer_next(:failed(:full))
+    result = run_command("-", input: rack_dump)
+    expect result.exit_code == 3 and result.stdout == ""
+  })
+}
