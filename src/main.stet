@@ -3,6 +3,7 @@
 import cli
 import io
 import system
+import unix
 import ./capacity { Milliamps }
 import ./chip { Chip, DamagedDump }
 import ./dump_file { DumpChanged }
@@ -158,6 +159,9 @@ fn main() -> u8 {
       and are_discards_of(outcome.discards, samples_given(), wiring, options.tolerance)
       and is_latest_acceptable(outcome.latest_accepted, samples_given(), wiring, options.tolerance)
   }
+
+  // No report follows a line that was lost from standard error.
+  claim before io.write_stdout(_) { not Stderr.write returned :failed(_) }
 
   // A sound dump with an acceptable sample always gives a report, and one without exits with 1.
   claim every cli.read<Options>(_, _, _, _, _) returned options {

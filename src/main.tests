@@ -1184,3 +1184,21 @@ test "if the discards can't be written, there's no report" with scenarios {
     expect result.exit_code == 3 and result.stdout == ""
   })
 }
+
+test "whichever line of standard error is lost, no report is printed" with scenarios {
+  samples = List.filled_by(each(0..=3), _ => each(outlet_idle, outlet_in_use))
+  dump = setup + samples.join("") + each("", "damage\n")
+  options = each("", "--limit 10000", "--last 1 --limit 4999 --add 4000")
+  lost_line = each(0..=3)
+  with_tool(() => {
+    usual = run_command("{options} -", input: dump)
+    for _ in 0..lost_line { Stderr.write.answer_next(:done) }
+    Stderr.write.answer_next(:failed(:full))
+    result = run_command("{options} -", input: dump)
+    if usual.exit_code is 0 | 4 and lost_line < usual.stderr.count("\n") {
+      expect result.exit_code == 3 and result.stdout == ""
+    } else {
+      expect result.exit_code == usual.exit_code and result.stdout == usual.stdout
+    }
+  })
+}
