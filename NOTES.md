@@ -17,6 +17,7 @@ None.
 11. A report is of one whole version of the dump's file, as far as a change can be seen. Appending to it, or renaming over it, never counts as a change.
 12. A current that's written with a thousands comma is never taken for two devices.
 13. With `--limit`, no report comes from a dump with a discarded sample unless the warning was written.
+14. No report is printed unless every discard's message was written.
 
 ## Other rules
 - The imbalance comes from the three loads as they're printed, so `0%` doesn't say that any one sample's phases were equal. No worst sample is shown.
@@ -35,4 +36,5 @@ None.
 - The lists of a repeated `--add` are joined in order, and may have 12 devices in all. A repeated `--tolerance`, `--limit` or `--last` takes its last value.
 - Whatever COUNT is, a run with `--last` takes at most about twice as long as one without.
 - A wrong option is reported before the dump is read.
-- If no plan fits and the report can't be written, the exit code is 3 and not 4.
+- Once a discard's message can't be written, the later ones aren't tried. Standard error that's sent to /dev/null counts as written, and one that's closed doesn't.
+- If no plan fits and the report or a message can't be written, the exit code is 3 and not 4.

@@ -19,7 +19,7 @@ Build it with `stet build`, which needs a C compiler. That writes tmp/main, and 
 - The imbalance is the largest load minus the smallest, times 100, divided by their mean and rounded down. `0%` means that the loads are equal, and a difference that would round down to 0 is shown as `<1%`.
 - Discards are explained on standard error, and are no part of the report.
 
-It exits with 0 if it printed a report, or 4 if that report says there's no room for new equipment. It exits with 1 if no sample was accepted, 2 for a wrong option or a dump that's unreadable, damaged or changed while it was being read, and 3 if the report couldn't be written. If memory runs out or the driver crashes, it stops with 101 or 102.
+It exits with 0 if it printed a report, or 4 if that report says there's no room for new equipment. It exits with 1 if no sample was accepted, 2 for a wrong option or a dump that's unreadable, damaged or changed while it was being read, and 3 if the report couldn't be written. It also exits with 3, and prints no report, if a discard's message or the warning about discards couldn't be written, unless no sample was accepted. If memory runs out or the driver crashes, it stops with 101 or 102.
 
 ## Adding equipment
     $ tmp/main --limit 10000 --add 1500 examples/spare.dump
@@ -132,7 +132,7 @@ These rules are proved for any options and any readings that the driver gives. T
 - The exit code is 0 or 4 exactly when the report was written, and is then 4 exactly when there's no room. 1, 2 and 3 mean what's said above.
 - Besides the discards, there's one message for standard error with exit code 1, 2 or 3, and none with 0 or 4.
 
-These are about runs that finish. It isn't proved that the program can't crash or run out of memory. If standard error can't be written, its messages are lost, and the exit code doesn't show that.
+These are about runs that finish. It isn't proved that the program can't crash or run out of memory.
 
 ## What's checked as it runs
 That the driver gives one current for each outlet is checked on every sample, and the program stops if it doesn't. The driver runs in a sandbox, with no access to your files or the network.

@@ -63,20 +63,35 @@ fn explain(discard: Discard, tolerance: Tolerance) -> Text {
     + " {excess.outlet_sum} mA, over its total of {excess.total} mA plus {tolerance} mA"
 }
 
+data MessageLost { reason: system.FsError }
+
+// Writes a line to standard error. io.print_error would ignore a write that fails.
+fn print_message(line: Str) {
+  claim Stderr.write.calls.size == 1
+  claim before Stderr.write(bytes) { bytes == "{line}\n".bytes }
+  claim succeeds == (Stderr.write returned :done)
+
+  if Stderr.write("{line}\n") is :failed(reason) { fail MessageLost { reason } }
+}
+
 // These stay out of the report, so that it's the same as if the samples had never been taken.
 fn print_discards(discards: [Discard], tolerance: Tolerance) {
-  // Each discard gets one line, in order, and nothing else is printed.
-  claim never uses Log except [io.print_error]
-  claim io.print_error.calls.size == discards.size
-  claim before io.print_error(line) {
-    discards.get(io.print_error.calls.size) is some(discard) and line == explain(discard, tolerance)
+  // Each discard gets one line, in order, until one is lost. Nothing else is printed.
+  claim never uses Log except [print_message]
+  claim fails == (print_message failed _)
+  claim if succeeds { print_message.calls.size == discards.size }
+  claim before print_message(line) {
+    discards.get(print_message.calls.size) is some(discard) and line == explain(discard, tolerance)
   }
 
-  for discard in discards { io.print_error(explain(discard, tolerance)) }
+  for discard in discards { print_message(explain(discard, tolerance)) }
 }
 
 fn print_warning(outcome: Outcome) {
-  io.print_error(
+  claim never uses Log except [print_message]
+  claim print_message.calls.size == 1 and fails == (print_message failed _)
+
+  print_message(
     "phase-readout: warning: discarded {outcome.discards.size} of {outcome.sample_count} samples,"
       + " so a peak may be higher and an idle outlet in use;"
       + " the latest accepted is sample {outcome.latest_accepted}"
@@ -160,8 +175,10 @@ fn main() -> u8 {
       and is_latest_acceptable(outcome.latest_accepted, samples_given(), wiring, options.tolerance)
   }
 
-  // No report follows a line that was lost from standard error.
-  claim before io.write_stdout(_) { not Stderr.write returned :failed(_) }
+  // No report comes before the discards, or after a line that was lost from standard error.
+  claim before io.write_stdout(_) {
+    print_discards returned _ and not Stderr.write returned :failed(_)
+  }
 
   // A sound dump with an acceptable sample always gives a report, and one without exits with 1.
   claim every cli.read<Options>(_, _, _, _, _) returned options {
@@ -180,7 +197,7 @@ fn main() -> u8 {
   claim after cli.read<Options>(_, _, _, _, _) returned _ {
     (result == 0 or result == 4) == (io.write_stdout returned _)
       and (result == 2) == (read_chip failed _)
-      and (result == 3) == (io.write_stdout failed _)
+      and (result == 3) == (io.write_stdout failed _ or (result != 1 and print_message failed _))
       and (result == 2 or is_read_to_end())
   }
 
@@ -203,8 +220,9 @@ fn main() -> u8 {
   prove outcome.tally.accepted.is_empty() == not samples_given()
     .any(sample => is_acceptable(sample, outcome.tally.wiring, options.tolerance))
 
-  print_discards(outcome.discards, options.tolerance)
   report = Report.of(outcome.tally, options.limit, options.devices()) else {
+    // There's no report either way, so a lost message leaves the exit code at 1.
+    print_discards(outcome.discards, options.tolerance) catch MessageLost(_) {}
     if outcome.discards.is_empty() {
       return io.report(1, "phase-readout: the dump has no samples")
     }
@@ -212,7 +230,12 @@ fn main() -> u8 {
     return io.report(1, "phase-readout: every sample was discarded")
   }
 
-  if options.limit is not none and not outcome.discards.is_empty() { print_warning(outcome) }
+  {
+    print_discards(outcome.discards, options.tolerance)
+    if options.limit is not none and not outcome.discards.is_empty() { print_warning(outcome) }
+  } catch e {
+    return io.report(3, "phase-readout: a message was lost, so there's no report: {e.reason}")
+  }
 
   io.write_stdout(report.to_text()) catch e {
     return io.report(3, "phase-readout: the report was lost: {e}")
