@@ -57,6 +57,9 @@ It exits with 0 if it printed a report, or 4 if that report says there's no room
 - The limit is used as given, with no safety margin. Take any margin off it yourself.
 - A discarded sample's peak isn't seen, so a phase may have carried more than is shown, and an idle outlet may be in use. That's what the warning is for.
 - An idle outlet may hold equipment that's switched off.
+- An outlet whose sensor wrongly reads 0 is called idle, even if its phase's total shows the load. A plan may then use an outlet that's in use.
+- A dump that's cut between samples reads as a shorter one, with no message. Any load after the cut isn't seen.
+- A sample of all zeros, as from a chip that has restarted, is accepted. It lowers the loads.
 
 ## Using only the latest samples
     $ tmp/main --last 2 --limit 8000 examples/moved.dump
@@ -82,6 +85,7 @@ It exits with 0 if it printed a report, or 4 if that report says there's no room
 - An earlier peak isn't seen. Above, L1 had carried 9000 mA, which is over the limit.
 - Nor is equipment that only ran earlier, such as a nightly backup. Its outlet shows as idle, and a plan leaves no room for its load.
 - If the dump ends with many discards, the samples that are used come from before them, and may be old. Look at the discards' numbers on standard error. With `--limit`, the warning names the latest accepted sample.
+- If the dump is cut between samples, older ones pass for the latest. If it ends with samples of all zeros, a loaded strip can show as empty. Either can hide a load from the plan, with no message.
 
 ## The dump
 A dump is text, like [examples/rack.dump](examples/rack.dump). A line such as `0200: 1068 0E10` gives values to the registers from that address up. Every number has exactly four hex digits, and `#` starts a comment. A line ends with LF, CR LF or CR. The setup comes first, and a line that says `sample` starts each sample.

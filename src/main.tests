@@ -1202,3 +1202,25 @@ test "whichever line of standard error is lost, no report is printed" with scena
     }
   })
 }
+
+test "what a dump can't show gives a plan with no message, as README.md warns" with scenarios {
+  loaded = Sample { outlets: [9000, 9000, 9000], totals: [9000, 9000, 9000] }
+  zeros = Sample { outlets: [0, 0, 0], totals: [0, 0, 0] }
+  stuck_sensor = Sample { outlets: [0, 9000, 9000], totals: [5000, 9000, 9000] }
+  whole = dump_of(Phase.all, samples_drawing([0, 9000]))
+  cut_short = whole[..whole.size - "sample\n0200: 2328 03E8 03E8\n0300: 2328 03E8 03E8\n".size]
+  dump: Text =
+    each(cut_short, dump_of(Phase.all, [loaded, zeros]), dump_of(Phase.all, [stuck_sensor]))
+  with_tool(() => {
+    result = run_command("--last 1 --limit 10000 --add 4000 -", input: dump)
+    expect result.exit_code == 0 and result.stderr == ""
+    expect result.stdout.contains("\nPlug 4000 mA into outlet 1 on L1\n")
+  })
+}
+
+test "a repeated --limit takes its last value" with scenarios {
+  with_tool(() => {
+    result = run_command("--limit 9000 --limit 60000 -", input: spare_dump)
+    expect result.exit_code == 0 and result == run_command("--limit 60000 -", input: spare_dump)
+  })
+}
