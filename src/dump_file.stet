@@ -11,9 +11,19 @@ const chunk_size = 65_536
 // This doesn't stop at the size that the file had at first, since that would cut short a longer
 // dump that was written over it.
 fn read_to_end(file: io.File, expected_size: Size) -> List<u8> {
+  claim every held: List<u8> {
+    if succeeds and io.holds(file.name, held) { result == held }
+  }
+
   var contents = List<u8>()
   contents.reserve(expected_size + chunk_size)
   loop {
+    invariant every held: List<u8> {
+      if io.holds(file.name, held) {
+        contents.size <= held.size and contents == held[..contents.size]
+      }
+    }
+
     at = contents.size
     contents.grow_by(chunk_size, 0)
     count = file.read_at(at, edit contents[at..])
@@ -23,6 +33,8 @@ fn read_to_end(file: io.File, expected_size: Size) -> List<u8> {
 }
 
 fn begins_with(file: io.File, contents: [u8]) -> Bool {
+  claim if succeeds and io.holds(file.name, contents) { result }
+
   for at in 0..contents.size by chunk_size {
     chunk = contents[at..].first_items(chunk_size)
     if file.read_exact(at, chunk.size) != chunk { return false }
@@ -46,6 +58,21 @@ fn read_one_version(file: io.File) -> List<u8> {
   claim every held: List<u8> {
     if succeeds and io.holds(file.name, held) { result == held }
   }
+
+  // A file that stays as it is never counts as changed.
+  claim every held: List<u8>, stat: io.Stat {
+    if io.holds(file.name, held) and every io.File.stat(_) returned seen { seen == stat } {
+      never fails DumpChanged
+    }
+  }
+
+  // Besides a change, only the system's refusal makes this fail.
+  claim (fails io.Error)
+    == (io.File.stat failed _
+      or io.File.size failed _
+      or io.File.read_all failed _
+      or io.File.read_at failed _
+      or io.File.read_exact failed _)
 
   before = file.stat()
   if before.kind != :file { return file.read_all() }
@@ -75,6 +102,12 @@ pub fn read(path: Path?) -> List<u8> {
     (last read_one_version returned contents and result == contents)
       or (path is none and last io.read_stdin returned piped and result == piped)
   }
+
+  claim fails
+    == (io.open failed _
+      or io.open_stdin failed _
+      or io.read_stdin failed _
+      or read_one_version failed _)
 
   if path is some(named) { return read_one_version(io.open(named)) }
   if io.open_stdin() is some(file) { read_one_version(file) } else { io.read_stdin() }

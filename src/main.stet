@@ -69,7 +69,7 @@ data MessageLost { reason: system.FsError }
 fn print_message(line: Str) {
   claim Stderr.write.calls.size == 1
   claim before Stderr.write(bytes) { bytes == "{line}\n".bytes }
-  claim succeeds == (Stderr.write returned :done)
+  claim succeeds == (Stderr.write returned :done) and fails == (Stderr.write returned :failed(_))
 
   if Stderr.write("{line}\n") is :failed(reason) { fail MessageLost { reason } }
 }
@@ -79,7 +79,10 @@ fn print_discards(discards: [Discard], tolerance: Tolerance) {
   // Each discard gets one line, in order, until one is lost. Nothing else is printed.
   claim never uses Log except [print_message]
   claim fails == (print_message failed _)
-  claim if succeeds { print_message.calls.size == discards.size }
+  claim if succeeds {
+    print_message.calls.size == discards.size and not Stderr.write returned :failed(_)
+  }
+
   claim before print_message(line) {
     discards.get(print_message.calls.size) is some(discard) and line == explain(discard, tolerance)
   }

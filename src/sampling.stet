@@ -114,6 +114,11 @@ pub fn take_all(edit chip: Chip, tolerance: Tolerance, latest: SampleCount?) -> 
     are_discards_of(result.discards, samples_given(), result.tally.wiring, tolerance)
   }
 
+  claim if succeeds {
+    result.discards.is_empty() == not samples_given()
+      .any(sample => not is_acceptable(sample, result.tally.wiring, tolerance))
+  }
+
   // No sample is counted twice, or dropped without a word unless there are enough later ones.
   claim if succeeds {
     kept = samples_given().size - result.discards.size
