@@ -916,6 +916,11 @@ fn samples_drawing(currents: [u16]) -> List<Sample> {
   currents.map(current => Sample { outlets: [current, 1000, 1000], totals: [current, 1000, 1000] })
 }
 
+// A comment makes each sample 4 KB long, so that it takes several reads to get a few dozen.
+fn long_dump(samples: [Sample]) -> Text {
+  dump_of(Phase.all, samples).replace("sample\n", "sample\n#{"-".repeat(4000)}\n")
+}
+
 const dump_changed = "the dump changed while it was being read"
 
 // No run in these tests makes this many file operations.
@@ -935,23 +940,32 @@ fn plan_while_changed(dump: Str, operation: Int, change: concurrent fn()) -> Com
   result
 }
 
+fn overwrite(dump: Str, keeps_time: Bool) {
+  modified = main_host().run_function(() => io.open("live").stat().modified)
+  write_file("live", dump)
+  if keeps_time {
+    main_host().run_function(() => file_details.set_times("live", modified, modified))
+  }
+}
+
 test "a dump that's overwritten while it's read doesn't hide a load from the plan" with scenarios {
-  idle = List.filled(400, u16(0))
-  before = dump_of(Phase.all, samples_drawing(idle + [9000]))
-  after = dump_of(Phase.all, samples_drawing([9000] + idle))
+  idle = List.filled(40, u16(0))
+  before = long_dump(samples_drawing(idle + [9000]))
+  after = long_dump(samples_drawing([9000] + idle))
+  keeps_time = each(false, true)
   operation = each(1..=last_operation)
   with_tool(() => {
-    result = plan_while_changed(before, operation, () => write_file("live", after))
+    result = plan_while_changed(before, operation, () => overwrite(after, keeps_time))
     expect result == refusal(2, dump_changed)
       or (result.exit_code == 4 and result.stdout.ends_with("\nNo room for this equipment\n"))
   })
 }
 
-// Two versions of a dump, of up to 40 KB each. Either may be the longer. They differ in a few
+// Two versions of a dump, of up to 40 samples each. Either may be the longer. They differ in a few
 // samples, so they often begin alike.
 fn two_versions(edit rng: Rng) -> (List<Sample>, List<Sample>) {
-  var before = List.filled(1 + rng.below(800), u16(0))
-  var after = List.filled([before.size, 1 + rng.below(800)][rng.below(2)], u16(0))
+  var before = List.filled(1 + rng.below(40), u16(0))
+  var after = List.filled([before.size, 1 + rng.below(40)][rng.below(2)], u16(0))
   before[rng.below(before.size)] = u16(1 + rng.below(9000))
   after[rng.below(after.size)] = u16(1 + rng.below(9000))
   (samples_drawing(before), samples_drawing(after))
@@ -964,18 +978,14 @@ fn modeled_plan(samples: [Sample]) -> CommandResult {
 test "an overwritten dump gives the answer for one whole version, or is refused" with scenarios {
   var rng = random.new(each(0..12))
   (before, after) = two_versions(edit rng)
-  dump = dump_of(Phase.all, after)
-  keeps_time = rng.below(2) == 0
+  keeps_time = each(false, true)
   operation = each(1..=last_operation)
   with_tool(() => {
-    result = plan_while_changed(dump_of(Phase.all, before), operation, () => {
-      modified = main_host().run_function(() => io.open("live").stat().modified)
-      write_file("live", dump)
-      if keeps_time {
-        main_host().run_function(() => file_details.set_times("live", modified, modified))
-      }
-    })
-
+    result = plan_while_changed(
+      long_dump(before),
+      operation,
+      () => overwrite(long_dump(after), keeps_time),
+    )
     expect [modeled_plan(before), modeled_plan(after), refusal(2, dump_changed)].has(result)
   })
 }
@@ -989,11 +999,10 @@ test "a dump that's left half overwritten during a run is never reported on" wit
 
   // cp empties the file first, while dd conv=notrunc leaves what it hasn't reached.
   left = if rng.below(2) == 0 { [] } else { before[written.size..] }
-  half_done = dump_of(Phase.all, written + left)
+  half_done = long_dump(written + left)
   operation = each(3..=last_operation)
   with_tool(() => {
-    result =
-      plan_while_changed(dump_of(Phase.all, before), operation, () => write_file("live", half_done))
+    result = plan_while_changed(long_dump(before), operation, () => write_file("live", half_done))
     expect result == modeled_plan(before) or result == refusal(2, dump_changed)
   })
 }
@@ -1005,8 +1014,8 @@ test "a dump that's appended to, or replaced by renaming, is never refused" with
   after = if is_renamed { other } else { before + other }
   operation = each(1..=last_operation)
   with_tool(() => {
-    result = plan_while_changed(dump_of(Phase.all, before), operation, () => {
-      write_file(if is_renamed { "next" } else { "live" }, dump_of(Phase.all, after))
+    result = plan_while_changed(long_dump(before), operation, () => {
+      write_file(if is_renamed { "next" } else { "live" }, long_dump(after))
       if is_renamed { main_host().run_function(() => io.rename("next", "live")) }
     })
 
@@ -1014,26 +1023,52 @@ test "a dump that's appended to, or replaced by renaming, is never refused" with
   })
 }
 
+// The file holds `halfway` from just before that file operation, and `after` once `time` is up.
+fn plan_while_written_in_two_steps(
+  before: [Sample],
+  halfway: [Sample],
+  after: [Sample],
+  operation: Int,
+  time: Duration,
+) -> CommandResult {
+  write_file("live", long_dump(before))
+  (result, _) = sim.pause_at_file_operation(
+    operation,
+    1m,
+    () => {
+      process = start_command("--limit 10000 --add 4000 live")
+      scenarios.wait(time)
+      write_file("live", long_dump(after))
+      exit_code = process.wait_for_exit(1m) else panic("the command ends")
+      CommandResult { exit_code, stdout: process.stdout(), stderr: process.stderr() }
+    },
+    _ => if scenarios.read_file("live") == long_dump(before) {
+      write_file("live", long_dump(halfway))
+    },
+  )
+
+  result
+}
+
 test "an append that has set the dump's time, but not yet its size, isn't refused" with scenarios {
   before = samples_drawing([0])
   after = samples_drawing([0, 9000])
   operation = each(1..=last_operation)
   with_tool(() => {
-    write_file("live", dump_of(Phase.all, before))
-    (result, _) = sim.pause_at_file_operation(
-      operation,
-      1m,
-      () => {
-        process = start_command("--limit 10000 --add 4000 live")
-        scenarios.wait(50ms)
-        write_file("live", dump_of(Phase.all, after))
-        exit_code = process.wait_for_exit(1m) else panic("the command ends")
-        CommandResult { exit_code, stdout: process.stdout(), stderr: process.stderr() }
-      },
-      _ => write_file("live", dump_of(Phase.all, before)),
-    )
-
+    result = plan_while_written_in_two_steps(before, before, after, operation, 50ms)
     expect result == modeled_plan(before) or result == modeled_plan(after)
+  })
+}
+
+test "a half-written dump isn't reported on, though it goes on to grow" with scenarios {
+  before = samples_drawing([9000, 0])
+  halfway = samples_drawing(each<List<u16>>([0], [0, 0]))
+  after = samples_drawing([0, 9000, 0])
+  operation = each(3..=8)
+  time = 1ms * each(1..=12)
+  with_tool(() => {
+    result = plan_while_written_in_two_steps(before, halfway, after, operation, time)
+    expect [modeled_plan(before), modeled_plan(after), refusal(2, dump_changed)].has(result)
   })
 }
 
