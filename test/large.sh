@@ -91,6 +91,10 @@ awk -v tolerance=50 'BEGIN {
 tr -s ' ' < report | diff expected -
 diff expected_discards discards
 
+# The same from a file on standard input.
+"$PROGRAM" --tolerance 50 - < dump > report 2> discards
+tr -s ' ' < report | diff expected -
+
 # The most devices on the largest chip, where every plan fits. Outlets 1 to 3 draw 1000 mA each, and
 # only the last of 80,000 samples uses outlet 4, which raises L1's peak but not its load.
 awk 'BEGIN {
@@ -150,3 +154,4 @@ END
 "$PROGRAM" --last 1000000 --limit 10000 --add 500 dump > report 2> discards
 diff expected report
 grep -q "^phase-readout: sample 1200001 discarded" discards
+tail -n 1 discards | grep -q "warning: discarded 1 of 1200001 samples, .* is sample 1200000$"
