@@ -108,15 +108,15 @@ Registers have 16 bits, so the most that one reads is 65,535 mA. A dump is damag
 
 ## What's proved
 These rules are proved for any options and any readings that the driver gives. Three jobs around them are only tested:
-- reading the dump's registers, and finding damage in it
-- reading your options, which includes joining the lists of a repeated `--add`
+- reading the dump's registers, finding damage in it, and noticing that its file has changed
+- reading your options, which includes refusing a thousands comma and joining the lists of a repeated `--add`
 - laying out the table, and wording the `--limit` lines, the plan and the messages. That includes putting each of their numbers in the right place.
 
 **Which samples are used**
 - A sample is accepted exactly when each phase's outlets add up to no more than its total plus the tolerance.
 - Every accepted sample is used. With `--last`, only the latest COUNT accepted ones are, or all of them if there are fewer. Older samples and discarded ones don't change which those are.
 - The loads, the count, the peaks, the idle outlets and the plan come from all of the samples that are used, and from no other.
-- Unless the dump is damaged, each discarded sample gets one message, in order, with or without `--last`. It's made from the sample's number, the first phase that's over, and that phase's sum and total. An accepted sample gets none.
+- Unless the dump is refused or a message is lost, each discarded sample gets one message, in order, with or without `--last`. It's made from the sample's number, the first phase that's over, and that phase's sum and total. An accepted sample gets none.
 
 **The report**
 - Each phase's row has its own name and load. Each outlet is listed once, in its own phase's row.
@@ -131,10 +131,13 @@ These rules are proved for any options and any readings that the driver gives. T
 - The imbalance afterwards is that of the loads plus the new devices.
 
 **Output and exit codes**, once the options have been accepted
-- The driver is given the whole dump that you named. If it finds damage anywhere, there's no report and no discard is explained.
-- If it finds none, and a sample is accepted, the command tries once to write the report. Nothing else goes to standard output, apart from the help.
+- If the dump that you named stays as it is, and can be read, the driver is given all of it. It's never refused as changed.
+- If the driver finds damage anywhere, there's no report and no discard is explained.
+- No report is printed unless every discard's message was written.
+- With `--limit`, no report comes from a dump with a discarded sample unless the warning was written. It comes once, after the discards, and only if some samples are accepted and some discarded. It's made from the whole dump's counts and its latest accepted sample.
+- If the dump is sound, a sample is accepted and no message is lost, the command tries once to write the report. Nothing else goes to standard output, apart from the help.
 - The exit code is 0 or 4 exactly when the report was written, and is then 4 exactly when there's no room. 1, 2 and 3 mean what's said above.
-- Besides the discards, there's one message for standard error with exit code 1, 2 or 3, and none with 0 or 4.
+- Besides the discards and the warning, there's one message for standard error with exit code 1, 2 or 3, and none with 0 or 4.
 
 These are about runs that finish. It isn't proved that the program can't crash or run out of memory.
 
@@ -148,5 +151,7 @@ Nothing is proved about the C code in driver/ and src/chip.c, so reading the reg
 - test/sanitizers.sh runs 100,000 mutated dumps through driver/ under the address and undefined-behavior sanitizers. It doesn't cover src/chip.c, and it's skipped where the C compiler has no sanitizers.
 
 Besides the three jobs listed under "What's proved", the order of the outlets in a row is only tested, and so is the order in which a plan takes idle outlets. src/main.tests compares all that the command prints for a sound dump with a model, on small strips and on those of 24 to 48 outlets, and with up to six new devices on strips of up to 24. It does so with `--last` too. test/large.sh runs the built program on four dumps of 80,000 samples or more, one of them with twelve devices and one with `--last 1000000`. Times were measured by hand.
+
+Other tests overwrite, cut, append to or rename over a named dump before each of the command's file operations in turn, and lose each line of standard error in turn. test/full_stderr.sh runs the built program with standard error full or closed.
 
 To check it all, run `stet prove --thorough`, and then `stet test --thorough --scripts`.
