@@ -100,10 +100,10 @@ A dump is text, like [examples/rack.dump](examples/rack.dump). A line such as `0
 
 Registers have 16 bits, so the most that one reads is 65,535 mA. A dump is damaged if a register is missing, out of range, out of place or given twice. A run needs about three times the dump's size in memory. 100 MB takes about a second with 256 outlets, and 10 seconds with one, since that's many more samples.
 
-**To replace a dump, write the new one under another name and rename it,** as `mv` does. That's safe during a run, and so is appending, though a sample that's half written counts as damage. If a dump is overwritten in place while it's being read, you get a report on one whole version, or exit code 2 and `the dump changed while it was being read`. That goes for `- < FILE` too. But some changes can't be seen, and then the report may be of a dump that's half written:
+**To replace a dump, write the new one under another name and rename it,** as `mv` does. That's safe during a run, and so is appending, though a sample that's half written counts as damage. If a dump is overwritten in place while it's being read, you get a report on one whole version, or exit code 2 and `the dump changed while it was being read`. That goes for `- < FILE` too. To make sure, a dump that was written in the last three seconds is read again and compared, which can add a few percent to a run. But some changes can't be seen, and then the report may be of a dump that's half written:
 - An overwrite that began before the run, and writes nothing during the moment that the dump is read.
 - An overwrite that only makes the file longer during that moment, which looks like appending. `cp` does that once it has emptied the file.
-- A change that's undone, or that a network disk hasn't shown yet.
+- A change that the file's times don't show, as through a memory mapping, or on a network disk that hasn't shown it yet.
 - Any change to a file that reaches the program through a pipe, or on a standard input that's partly read or open for writing too.
 
 ## What's proved

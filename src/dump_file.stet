@@ -1,12 +1,17 @@
 // Reads one whole version of a dump, though another program may be writing to it.
 
+import file_details
 import io
+import system { FileTime }
 import tasks
 
 // The file was written to during the read, and not just at its end.
 pub data DumpChanged {}
 
 const chunk_size = 65_536
+
+// This is longer than a tick of any disk's clock, so a write would move a time that's this old.
+const time_to_settle = 3s
 
 // This doesn't stop at the size that the file had at first, since that would cut short a longer
 // dump that was written over it.
@@ -69,6 +74,7 @@ fn read_one_version(file: io.File) -> List<u8> {
   // Besides a change, only the system's refusal makes this fail.
   claim (fails io.Error)
     == (io.File.stat failed _
+      or file_details.metadata_of failed _
       or io.File.size failed _
       or io.File.read_all failed _
       or io.File.read_at failed _
@@ -77,8 +83,13 @@ fn read_one_version(file: io.File) -> List<u8> {
   before = file.stat()
   if before.kind != :file { return file.read_all() }
 
-  // The bytes are always compared, since a write can leave the size and the time as they were.
+  // Unlike a Stat's time, this one can't be put back.
+  changed = file_details.metadata_of(file).changed
+  is_settled = changed < FileTime.of(Clock.now() - time_to_settle)
   contents = read_to_end(file, Size(before.size))
+  if is_settled and file_details.metadata_of(file).changed == changed { return contents }
+
+  // A write may have left the size and the time as they were, so compare the bytes too.
   if not begins_with(file, contents) { fail DumpChanged {} }
   if file.stat() != before and not is_appended_to(file, before, contents) { fail DumpChanged {} }
 

@@ -929,6 +929,7 @@ const last_operation = 16
 // Plans for 4000 mA from the file "live", and calls `change` just before that file operation.
 fn plan_while_changed(dump: Str, operation: Int, change: concurrent fn()) -> CommandResult {
   write_file("live", dump)
+  scenarios.wait(each(0s, 1m))  // A dump that has just been written gets more checks.
   (result, changed) = sim.pause_at_file_operation(
     operation,
     1m,
