@@ -4,7 +4,7 @@
 pub type Percent = Int where 1 <= it <= 300
 
 // Rounding down would show a small difference as 0%, which SPEC.md keeps for equal phases. So that
-// has a case of its own (see NOTES.md).
+// has a case of its own, which is shown as <1%.
 pub type Imbalance = even | under_one_percent | percent(Percent)
 
 // Whether `percent` is (largest - smallest) * 100 / mean, rounded down. It's multiplied through by
