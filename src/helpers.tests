@@ -26,15 +26,20 @@ fn register_lines(address: Int, values: [u16], per_line: Int) -> Text {
   lines
 }
 
-// Puts at most `per_line` values on a line.
-pub fn dump_of(wiring: [Phase], samples: [Sample], per_line: Int = 256) -> Text {
-  var dump = register_lines(0x000, [0x4d33, u16(wiring.size)], per_line)
-  dump.add(register_lines(0x100, wiring.map(phase => u16(Int(phase) + 1)), per_line))
+// The part of a dump that holds these samples. It puts at most `per_line` values on a line.
+pub fn sample_lines(samples: [Sample], per_line: Int = 256) -> Text {
+  var lines = ""
   for sample in samples {
-    dump.add("sample\n")
-    dump.add(register_lines(0x200, sample.totals, per_line))
-    dump.add(register_lines(0x300, sample.outlets, per_line))
+    lines.add("sample\n")
+    lines.add(register_lines(0x200, sample.totals, per_line))
+    lines.add(register_lines(0x300, sample.outlets, per_line))
   }
 
-  dump
+  lines
+}
+
+pub fn dump_of(wiring: [Phase], samples: [Sample], per_line: Int = 256) -> Text {
+  register_lines(0x000, [0x4d33, u16(wiring.size)], per_line)
+    + register_lines(0x100, wiring.map(phase => u16(Int(phase) + 1)), per_line)
+    + sample_lines(samples, per_line)
 }

@@ -3,23 +3,23 @@ import file_details
 import random { Rng }
 import sim
 import server/scenarios { CommandResult, main_host, run_command, start_command, write_file }
-import ./helpers { dump_of, irregular_wiring }
-import ./strip { Phase, Sample }
+import ./helpers { dump_of, irregular_wiring, sample_lines }
+import ./strip { Phase, Sample, Wiring }
 
 const readme: Str = embed "../README.md"
 const rack_dump: Str = embed "../examples/rack.dump"
 const spare_dump: Str = embed "../examples/spare.dump"
 const moved_example: Str = embed "../examples/moved.dump"
 
-const setup = "0000: 4D33 0004\n0100: 0001 0002 0003 0001\n"
+const four_outlets: Wiring = [:l1, :l2, :l3, :l1]
 
-// The phases read 1100, 1000 and 900 mA, and L1's outlets add up to 1110.
-const close = "sample\n0200: 044C 03E8 0384\n0300: 03E8 03E8 0384 006E\n"
+// L1's outlets add up to 10 mA more than its total.
+const over_by_10 = Sample { outlets: [1000, 1000, 900, 110], totals: [1100, 1000, 900] }
 
 // L3 reads 0 mA, though its outlet draws 900.
-const glitch = "sample\n0200: FFFF 03E8 0000\n0300: 03E8 03E8 0384 0000\n"
+const glitch = Sample { outlets: [1000, 1000, 900, 0], totals: [65_535, 1000, 0] }
 
-const close_report = """
+const over_by_10_report = """
   Phase     Load  Outlets
   L1     1100 mA  1 4
   L2     1000 mA  2
@@ -30,8 +30,15 @@ const close_report = """
 
   """
 
-fn with_tool(scene: fn()) {
-  scenarios.run(main, autostart: false, files: [("strip", setup + close)], scene)
+// Lets the scene run the command. The machine has one file, "strip", whose one sample is accepted
+// with a tolerance of 10.
+fn on_test_machine(scene: fn()) {
+  scenarios.run(
+    main,
+    autostart: false,
+    files: [("strip", dump_of(four_outlets, [over_by_10]))],
+    scene,
+  )
 }
 
 fn refusal(exit_code: u8, message: Str) -> CommandResult {
@@ -39,33 +46,37 @@ fn refusal(exit_code: u8, message: Str) -> CommandResult {
 }
 
 test "a dump is read from a file or from standard input" with scenarios {
-  with_tool(() => {
-    expect run_command("--tolerance 10 strip") == CommandResult { stdout: close_report }
-    expect run_command("-t 10 -", input: setup + close) == CommandResult { stdout: close_report }
+  on_test_machine(() => {
+    expect run_command("--tolerance 10 strip") == CommandResult { stdout: over_by_10_report }
+    expect run_command("-t 10 -", input: dump_of(four_outlets, [over_by_10]))
+      == CommandResult { stdout: over_by_10_report }
   })
 }
 
 test "a discarded sample is explained, and leaves the report as it was" with scenarios {
-  with_tool(() => {
-    expect run_command("-t 10 -", input: setup + glitch + close) == CommandResult {
-      stdout: close_report,
-      stderr: "phase-readout: sample 1 discarded: L3's outlets add up to 900 mA,"
-        + " over its total of 0 mA plus 10 mA\n",
-    }
+  on_test_machine(() => {
+    expect run_command("-t 10 -", input: dump_of(four_outlets, [glitch, over_by_10]))
+      == CommandResult {
+        stdout: over_by_10_report,
+        stderr: "phase-readout: sample 1 discarded: L3's outlets add up to 900 mA,"
+          + " over its total of 0 mA plus 10 mA\n",
+      }
   })
 }
 
 test "a comment doesn't hide the samples after it, where lines end with CR alone" with scenarios {
-  capture = ("# the second capture\n" + close + close).replace("\n", "\r")
-  with_tool(() => {
-    result = run_command("-t 10 -", input: setup + close + capture)
+  capture = "# the second capture\n" + sample_lines([over_by_10, over_by_10])
+  dump = dump_of(four_outlets, [over_by_10]) + capture.replace("\n", "\r")
+  on_test_machine(() => {
+    result = run_command("-t 10 -", input: dump)
     expect result.exit_code == 0 and result.stdout.ends_with("\nAccepted samples: 3\n")
   })
 }
 
 test "with no accepted sample there's no report" with scenarios {
-  with_tool(() => {
-    expect run_command("-", input: setup) == refusal(1, "the dump has no samples")
+  on_test_machine(() => {
+    expect run_command("-", input: dump_of(four_outlets, []))
+      == refusal(1, "the dump has no samples")
     expect run_command("strip") == CommandResult {
       exit_code: 1,
       stderr: "phase-readout: sample 1 discarded: L1's outlets add up to 1110 mA,"
@@ -75,30 +86,32 @@ test "with no accepted sample there's no report" with scenarios {
 }
 
 test "a missing or damaged dump gives no report" with scenarios {
-  with_tool(() => {
+  on_test_machine(() => {
     expect run_command("absent") == refusal(2, "\"absent\": no such file or folder")
-    expect run_command("-t 10 -", input: setup + close + "sample\n0200: 044C 03")
-      == refusal(2, "line 7: register 0201 needs four hex digits")
+    expect run_command(
+      "-t 10 -",
+      input: dump_of(four_outlets, [over_by_10]) + "sample\n0200: 044C 03",
+    ) == refusal(2, "line 7: register 0201 needs four hex digits")
   })
 }
 
 test "damage after a discarded sample is all that's reported" with scenarios {
-  with_tool(() => {
-    expect run_command("-t 10 -", input: setup + glitch + close + "sample\n")
+  on_test_machine(() => {
+    expect run_command("-t 10 -", input: dump_of(four_outlets, [glitch, over_by_10]) + "sample\n")
       == refusal(2, "line 9: register 0200 (a phase's total) is missing")
   })
 }
 
 test "a tolerance must be a whole number that isn't negative" with scenarios {
   tolerance = each("-1", "1.5", "lots", "9223372036854775808")
-  with_tool(() => {
+  on_test_machine(() => {
     result = run_command("--tolerance {tolerance} strip")
     expect result.exit_code == 2 and result.stdout == "" and result.stderr.contains("--tolerance")
   })
 }
 
 test "a report that can't be written is an error" with scenarios {
-  with_tool(() => {
+  on_test_machine(() => {
     process = start_command("-t 10 strip")
     process.close_output()
     expect process.wait_for_exit(1m) == 3
@@ -109,7 +122,7 @@ test "an ordinary tolerance is kept to the milliamp" with scenarios {
   tolerance = each(0, 13, 50, 250, 999, 1000, 5000, 64_534)
   at_limit = Sample { outlets: [u16(1000 + tolerance)], totals: [1000, 1000, 1000] }
   over = Sample { outlets: [u16(1001 + tolerance)], totals: [9000, 1000, 9000] }
-  with_tool(() => {
+  on_test_machine(() => {
     result = run_command("-t {tolerance} -", input: dump_of([:l2], [at_limit, over]))
     expect result.exit_code == 0
     expect result.stdout.ends_with("\nImbalance: 0%\nAccepted samples: 1\n")
@@ -125,7 +138,7 @@ test "README.md's examples give what they show" with scenarios {
     ("--limit 10000 --add 1500", "spare", spare_dump),
     ("--last 2 --limit 8000", "moved", moved_example),
   )
-  with_tool(() => {
+  on_test_machine(() => {
     result = run_command("{options} -", input: dump)
     shown = (result.stderr + result.stdout).lines()
       .map(line => if line == "" { "\n" } else { "    {line}\n" })
@@ -135,7 +148,7 @@ test "README.md's examples give what they show" with scenarios {
 }
 
 test "the help explains --last, --limit and --add" with scenarios {
-  with_tool(() => {
+  on_test_machine(() => {
     help = run_command("--help").stdout
     expect help.contains("--last COUNT") and help.contains("latest COUNT accepted samples")
     expect help.contains("--limit MILLIAMPS") and help.contains("any one phase may carry")
@@ -304,7 +317,7 @@ fn expect_as_modeled(
     options.add(" --add {devices.map(device => "{device}").join(",")}")
   }
 
-  with_tool(() => {
+  on_test_machine(() => {
     expect run_command("{options} -", input: dump_of(wiring, samples))
       == model_result(wiring, samples, tolerance, limit, devices, latest)
   })
@@ -370,7 +383,7 @@ test "the imbalance is that of the printed loads, and not of any one sample" wit
   (first, second): ([u16; 3], [u16; 3]) =
     each(([3000, 1000, 2000], [1000, 3000, 2000]), ([1000, 1000, 1001], [1000, 1000, 1000]))
   samples = [first, second].map(totals => Sample { outlets: [0], totals })
-  with_tool(() => {
+  on_test_machine(() => {
     result = run_command("-", input: dump_of([:l1], samples))
     expect result.stdout.ends_with("\nImbalance: 0%\nAccepted samples: 2\n")
   })
@@ -391,7 +404,7 @@ test "a limit shows each phase's peak, headroom and idle outlets" with scenarios
       Sample { outlets: [4100, 0, 5100, 0, 3000, 0, 0], totals: [4100, 5100, 3000] },
     ],
   )
-  with_tool(() => {
+  on_test_machine(() => {
     result = run_command("--tolerance 50 --limit 5000 -", input: dump)
     expect result.exit_code == 0 and result.stderr.contains("sample 2 discarded")
     expect result.stdout == """
@@ -413,7 +426,7 @@ test "a limit shows each phase's peak, headroom and idle outlets" with scenarios
 
 test "a limit can be from 1 to 65535" with scenarios {
   (limit, margin) = each((1, "over by 899"), (65_535, "headroom 64635"))
-  with_tool(() => {
+  on_test_machine(() => {
     result = run_command("-t 10 --limit {limit} strip")
     expect result.exit_code == 0
     expect result.stdout.ends_with("\nL3: peak 900 mA, {margin} mA, idle outlets none\n")
@@ -421,7 +434,7 @@ test "a limit can be from 1 to 65535" with scenarios {
 }
 
 fn expect_wrong_option(arguments: Str, option: Str) {
-  with_tool(() => {
+  on_test_machine(() => {
     result = run_command("-t 10 {arguments} strip")
     expect result.exit_code == 2 and result.stdout == "" and result.stderr.contains(option)
   })
@@ -450,20 +463,16 @@ test "a device avoids the lightest phase if its peak leaves no room" with scenar
     Imbalance after: 75%
 
     """
-  with_tool(() => {
+  on_test_machine(() => {
     expect run_command("--limit 10000 --add 1500 -", input: spare_dump) == CommandResult { stdout }
   })
 }
 
 test "devices fill two phases exactly, while the third is over" with scenarios {
-  dump = """
-    0000: 4D33 000A
-    0100: 0001 0001 0001 0001 0002 0002 0002 0002 0003 0003
-    sample
-    0200: 0FA0 0FA0 2904
-    0300: 0FA0 0000 0000 0000 0FA0 0000 0000 0000 2904 0000
-
-    """
+  dump = dump_of(
+    [:l1, :l1, :l1, :l1, :l2, :l2, :l2, :l2, :l3, :l3],
+    [Sample { outlets: [4000, 0, 0, 0, 4000, 0, 0, 0, 10_500, 0], totals: [4000, 4000, 10_500] }],
+  )
   stdout = """
     Phase      Load  Outlets
     L1      4000 mA  1 2 3 4
@@ -485,21 +494,17 @@ test "devices fill two phases exactly, while the third is over" with scenarios {
     Imbalance after: 4%
 
     """
-  with_tool(() => {
+  on_test_machine(() => {
     expect run_command("--limit 10000 --add 3000,3000,2000,2000,2000 -", input: dump)
       == CommandResult { stdout }
   })
 }
 
 test "with no room for every device, none is placed and the exit code is 4" with scenarios {
-  dump = """
-    0000: 4D33 0005
-    0100: 0001 0001 0002 0003 0003
-    sample
-    0200: 07D0 03E8 1D4C
-    0300: 07D0 0000 03E8 1D4C 0000
-
-    """
+  dump = dump_of(
+    [:l1, :l1, :l2, :l3, :l3],
+    [Sample { outlets: [2000, 0, 1000, 7500, 0], totals: [2000, 1000, 7500] }],
+  )
   stdout = """
     Phase     Load  Outlets
     L1     2000 mA  1 2
@@ -516,21 +521,17 @@ test "with no room for every device, none is placed and the exit code is 4" with
     No room for this equipment
 
     """
-  with_tool(() => {
+  on_test_machine(() => {
     expect run_command("--limit 8000 --add 600,600 -", input: dump)
       == CommandResult { exit_code: 4, stdout }
   })
 }
 
 test "a tie goes by the phases' numbers, and not the outlets'" with scenarios {
-  dump = """
-    0000: 4D33 0006
-    0100: 0003 0002 0001 0003 0002 0001
-    sample
-    0200: 0BB8 0BB8 0BB8
-    0300: 0BB8 0BB8 0BB8 0000 0000 0000
-
-    """
+  dump = dump_of(
+    [:l3, :l2, :l1, :l3, :l2, :l1],
+    [Sample { outlets: [3000, 3000, 3000, 0, 0, 0], totals: [3000, 3000, 3000] }],
+  )
   stdout = """
     Phase     Load  Outlets
     L1     3000 mA  3 6
@@ -550,7 +551,7 @@ test "a tie goes by the phases' numbers, and not the outlets'" with scenarios {
     Imbalance after: <1%
 
     """
-  with_tool(() => {
+  on_test_machine(() => {
     expect run_command("--limit 16000 --add 1001,1000,1000 -", input: dump)
       == CommandResult { stdout }
   })
@@ -591,7 +592,7 @@ test "twelve devices get the most even plan" with scenarios {
     Imbalance after: 0%
 
     """
-  with_tool(() => {
+  on_test_machine(() => {
     expect run_command("--limit 12800 --add {devices} -", input: dump) == CommandResult { stdout }
   })
 }
@@ -622,7 +623,7 @@ test "a list has 1 to 12 numbers from 1 to 65535, with only a comma between them
 }
 
 test "a repeated --add loses no device, and can't get past twelve" with scenarios {
-  with_tool(() => {
+  on_test_machine(() => {
     joined = run_command("--limit 20000 --add 1,0800,5 -", input: spare_dump)
     expect joined.exit_code == 0
     expect run_command("--limit 20000 --add 1 --add 800,5 -", input: spare_dump) == joined
@@ -633,10 +634,11 @@ test "a repeated --add loses no device, and can't get past twelve" with scenario
 
 test "the other failures keep their exit codes where there's no room" with scenarios {
   options = "-t 10 --limit 1 --add 65535"
-  with_tool(() => {
+  on_test_machine(() => {
     expect run_command("{options} strip").exit_code == 4
-    expect run_command("{options} -", input: setup) == refusal(1, "the dump has no samples")
-    expect run_command("{options} -", input: setup + close + "sample\n")
+    expect run_command("{options} -", input: dump_of(four_outlets, []))
+      == refusal(1, "the dump has no samples")
+    expect run_command("{options} -", input: dump_of(four_outlets, [over_by_10]) + "sample\n")
       == refusal(2, "line 6: register 0200 (a phase's total) is missing")
 
     process = start_command("{options} strip")
@@ -680,9 +682,9 @@ test "peaks and plans match the model on 300 fixed strips" with scenarios {
 
 test "a discarded sample changes no peak, idle outlet or plan" with scenarios {
   // It would raise every peak, and leave no outlet idle.
-  discarded = "sample\n0200: FFFF FFFF 0000\n0300: 0001 0001 0001 0001 0001 0001\n"
+  discarded = sample_lines([Sample { outlets: [1, 1, 1, 1, 1, 1], totals: [65_535, 65_535, 0] }])
   dump = each(spare_dump + discarded, spare_dump.replace("sample\n", discarded + "sample\n"))
-  with_tool(() => {
+  on_test_machine(() => {
     without = run_command("--limit 10000 --add 1500,1000 -", input: spare_dump)
     result = run_command("--limit 10000 --add 1500,1000 -", input: dump)
     expect without.exit_code == 0 and result.exit_code == 0
@@ -723,7 +725,7 @@ test "--last bases the loads on the latest samples" with scenarios {
     Accepted samples: 2
 
     """
-  with_tool(() => {
+  on_test_machine(() => {
     expect run_command("--last 2 -", input: moved_dump) == CommandResult { stdout }
   })
 }
@@ -744,7 +746,7 @@ test "the oldest sample that's used counts for peaks and idle outlets, and none 
     L3: peak 6000 mA, headroom 4000 mA, idle outlets 9
 
     """
-  with_tool(() => {
+  on_test_machine(() => {
     expect run_command("--last 3 --limit 10000 -", input: moved_dump) == CommandResult { stdout }
   })
 }
@@ -769,7 +771,7 @@ test "a plan can use an outlet that was emptied before the latest samples" with 
     Imbalance after: 1%
 
     """
-  with_tool(() => {
+  on_test_machine(() => {
     expect run_command("--last 2 --limit 8000 --add 1500,1500 --add 1500 -", input: moved_dump)
       == CommandResult { stdout }
   })
@@ -792,7 +794,7 @@ test "with fewer samples than --last asks for, all are used" with scenarios {
     No room for this equipment
 
     """
-  with_tool(() => {
+  on_test_machine(() => {
     expect run_command("--last 1000000 --limit 8000 --add 1500,1500,1500 -", input: moved_dump)
       == CommandResult { exit_code: 4, stdout }
   })
@@ -831,14 +833,14 @@ test "a discard before the latest samples is still explained" with scenarios {
     """
   stderr = "phase-readout: sample 2 discarded: L2's outlets add up to 6000 mA,"
     + " over its total of 5100 mA plus 50 mA\n"
-  with_tool(() => {
+  on_test_machine(() => {
     expect run_command("--tolerance 50 --last 1 -", input: dump) == CommandResult { stdout, stderr }
   })
 }
 
 test "damage before the latest samples still refuses the dump" with scenarios {
   dump = moved_dump.replace("0300: 1770", "0300: 17G0")
-  with_tool(() => {
+  on_test_machine(() => {
     expect run_command("--last 1 -", input: dump)
       == refusal(2, "line 5: register 0300 needs four hex digits")
   })
@@ -850,18 +852,18 @@ test "a count must be a whole number from 1 to 1000000" with scenarios {
 }
 
 test "a repeated --last takes its last value" with scenarios {
-  with_tool(() => {
+  on_test_machine(() => {
     result = run_command("--last 1 --last 2 -", input: moved_dump)
     expect result.exit_code == 0 and result.stdout.ends_with("\nAccepted samples: 2\n")
   })
 }
 
 test "a discard among the latest samples doesn't count toward --last" with scenarios {
-  discarded = "sample\n0200: FFFF FFFF 0000\n0300:" + " 0001".repeat(9) + "\n"
+  discarded = sample_lines([Sample { outlets: List.filled(9, 1), totals: [65_535, 65_535, 0] }])
   dump =
     each(moved_dump + discarded.repeat(2), moved_dump.replace("sample\n", discarded + "sample\n"))
   options = "--last 2 --limit 8000 --add 1500,1500"
-  with_tool(() => {
+  on_test_machine(() => {
     without = run_command("{options} -", input: moved_dump)
     result = run_command("{options} -", input: dump)
     expect without.exit_code == 0 and result.exit_code == 0
@@ -871,9 +873,9 @@ test "a discard among the latest samples doesn't count toward --last" with scena
   })
 }
 
-test "--last fails as before where no sample is accepted" with scenarios {
-  dump = each(setup, setup + glitch + glitch)
-  with_tool(() => {
+test "with no accepted sample, --last gives the same messages and exits with 1" with scenarios {
+  dump = dump_of(four_outlets, List.filled(each(0, 2), glitch))
+  on_test_machine(() => {
     result = run_command("--last 1 -", input: dump)
     expect result.exit_code == 1 and result == run_command("-", input: dump)
   })
@@ -881,10 +883,10 @@ test "--last fails as before where no sample is accepted" with scenarios {
 
 test "a sample older than those used changes no load, peak, idle outlet or plan" with scenarios {
   // It would raise every load and peak, and leave no outlet idle.
-  older = "sample\n0200: FFFF FFFF FFFF\n0300:" + " 0001".repeat(6) + "\n"
+  older = sample_lines([Sample { outlets: [1, 1, 1, 1, 1, 1], totals: [65_535; 3] }])
   (head, some(samples)) = spare_dump.cut_text("sample\n") else panic("the dump has samples")
   dump = "{head}{older.repeat(each(1..=7))}sample\n{samples}"
-  with_tool(() => {
+  on_test_machine(() => {
     without = run_command("--limit 10000 --add 1500,1000 -", input: spare_dump)
     expect without.exit_code == 0
     expect run_command("--last 3 --limit 10000 --add 1500,1000 -", input: dump) == without
@@ -955,7 +957,7 @@ test "a dump that's overwritten while it's read doesn't hide a load from the pla
   after = long_dump(samples_drawing([9000] + idle))
   keeps_time = each(false, true)
   operation = each(1..=last_operation)
-  with_tool(() => {
+  on_test_machine(() => {
     result = plan_while_changed(before, operation, () => overwrite(after, keeps_time))
     expect result == refusal(2, dump_changed)
       or (result.exit_code == 4 and result.stdout.ends_with("\nNo room for this equipment\n"))
@@ -981,7 +983,7 @@ test "an overwritten dump gives the answer for one whole version, or is refused"
   (before, after) = two_versions(edit rng)
   keeps_time = each(false, true)
   operation = each(1..=last_operation)
-  with_tool(() => {
+  on_test_machine(() => {
     result = plan_while_changed(
       long_dump(before),
       operation,
@@ -1002,7 +1004,7 @@ test "a dump that's left half overwritten during a run is never reported on" wit
   left = if rng.below(2) == 0 { [] } else { before[written.size..] }
   half_done = long_dump(written + left)
   operation = each(3..=last_operation)
-  with_tool(() => {
+  on_test_machine(() => {
     result = plan_while_changed(long_dump(before), operation, () => write_file("live", half_done))
     expect result == modeled_plan(before) or result == refusal(2, dump_changed)
   })
@@ -1014,7 +1016,7 @@ test "a dump that's appended to, or replaced by renaming, is never refused" with
   is_renamed = each(false, true)
   after = if is_renamed { other } else { before + other }
   operation = each(1..=last_operation)
-  with_tool(() => {
+  on_test_machine(() => {
     result = plan_while_changed(long_dump(before), operation, () => {
       write_file(if is_renamed { "next" } else { "live" }, long_dump(after))
       if is_renamed { main_host().run_function(() => io.rename("next", "live")) }
@@ -1055,7 +1057,7 @@ test "an append that has set the dump's time, but not yet its size, isn't refuse
   before = samples_drawing([0])
   after = samples_drawing([0, 9000])
   operation = each(1..=last_operation)
-  with_tool(() => {
+  on_test_machine(() => {
     result = plan_while_written_in_two_steps(before, before, after, operation, 50ms)
     expect result == modeled_plan(before) or result == modeled_plan(after)
   })
@@ -1067,7 +1069,7 @@ test "a half-written dump isn't reported on, though it goes on to grow" with sce
   after = samples_drawing([0, 9000, 0])
   operation = each(3..=8)
   time = 1ms * each(1..=12)
-  with_tool(() => {
+  on_test_machine(() => {
     result = plan_while_written_in_two_steps(before, halfway, after, operation, time)
     expect [modeled_plan(before), modeled_plan(after), refusal(2, dump_changed)].has(result)
   })
@@ -1078,7 +1080,7 @@ const thousands_comma = "--add: leave out a thousands comma, or give such device
 
 test "a thousands comma doesn't make two small devices out of a large one" with scenarios {
   list = each("1,800", "1500,12,050,2000", "2,000")
-  with_tool(() => {
+  on_test_machine(() => {
     expect run_command("--limit 10000 --add 1800 -", input: spare_dump).exit_code == 4
     expect run_command("--limit 10000 --add {list} -", input: spare_dump)
       == refusal(2, thousands_comma)
@@ -1093,7 +1095,7 @@ test "no current that's written with a thousands comma is ever planned for" (
   var list = max(thousands, 1000).with_commas()
   if earlier is some(device) { list = "{device},{list}" }
   if later is some(device) { list = "{list},{device}" }
-  with_tool(() => {
+  on_test_machine(() => {
     expect run_command("--limit 65535 --add {list} -", input: spare_dump)
       == refusal(2, thousands_comma)
   })
@@ -1102,7 +1104,7 @@ test "no current that's written with a thousands comma is ever planned for" (
 test "a list is refused just where three digits directly follow one or two" with scenarios {
   widths = [each(1..=5), each(1..=5), each(1..=5)]
   numbers = widths.map(width => 7.zero_pad(width))
-  with_tool(() => {
+  on_test_machine(() => {
     separate = run_command("--limit 20000 --add {numbers.join(" --add ")} -", input: spare_dump)
     joined = run_command("--limit 20000 --add {numbers.join(",")} -", input: spare_dump)
     is_refused = widths is [1 | 2, 3, _] | [_, 1 | 2, 3]
@@ -1116,7 +1118,7 @@ test "small devices can be given separately, or where no comma could be a thousa
   nine_outlets = dump_of(List.filled_by(9, outlet => Phase.all[outlet % 3]), [
     Sample { outlets: [3000, 2000, 2500, 0, 0, 0, 0, 0, 0], totals: [3000, 2000, 2500] },
   ])
-  with_tool(() => {
+  on_test_machine(() => {
     separate = run_command("--limit 10000 --add 50 --add 800 -", input: spare_dump)
     expect separate.exit_code == 0 and separate.stdout.ends_with("""
 
@@ -1142,8 +1144,8 @@ test "small devices can be given separately, or where no comma could be a thousa
 }
 
 // Outlet 4 starts to draw 8001 mA, which puts L1's outlets 1 mA over its total.
-const outlet_idle = "sample\n0200: 03E8 1388 1388\n0300: 03E8 1388 1388 0000\n"
-const outlet_in_use = "sample\n0200: 2328 1388 1388\n0300: 03E8 1388 1388 1F41\n"
+const outlet_idle = Sample { outlets: [1000, 5000, 5000, 0], totals: [1000, 5000, 5000] }
+const outlet_in_use = Sample { outlets: [1000, 5000, 5000, 8001], totals: [9000, 5000, 5000] }
 
 // What standard error holds if the samples with these numbers are outlet_in_use.
 fn warned(numbers: [Int], sample_count: Int, latest_accepted: Int) -> Text {
@@ -1177,26 +1179,27 @@ test "a plan that leaves out a discarded load comes with a warning" with scenari
 
     """
   stderr = warned(List.filled_by(discard_count, index => index + 2), discard_count + 1, 1)
-  dump = setup + outlet_idle + outlet_in_use.repeat(discard_count)
-  with_tool(() => {
+  dump = dump_of(four_outlets, [outlet_idle] + List.filled(discard_count, outlet_in_use))
+  on_test_machine(() => {
     expect run_command("{option} --limit 10000 --add 4000 -", input: dump)
       == CommandResult { stdout, stderr }
   })
 }
 
 test "the warning's numbers are of the whole dump, and it needs no --add" with scenarios {
-  third = outlet_idle.replace("03E8", "04B0")
-  dump = setup + outlet_in_use + outlet_idle + third + outlet_in_use + outlet_in_use
-  with_tool(() => {
+  third = Sample { outlets: [1200, 5000, 5000, 0], totals: [1200, 5000, 5000] }
+  dump = dump_of(four_outlets, [outlet_in_use, outlet_idle, third, outlet_in_use, outlet_in_use])
+  on_test_machine(() => {
     result = run_command("--last 1 --limit 10000 -", input: dump)
     expect result.exit_code == 0 and result.stderr == warned([1, 4, 5], 5, 3)
-    expect result.stdout == run_command("--limit 10000 -", input: setup + third).stdout
+    expect result.stdout
+      == run_command("--limit 10000 -", input: dump_of(four_outlets, [third])).stdout
   })
 }
 
 test "the warning leaves the exit code at 4 where there's no room" with scenarios {
-  dump = setup + outlet_in_use + outlet_in_use + outlet_idle
-  with_tool(() => {
+  dump = dump_of(four_outlets, [outlet_in_use, outlet_in_use, outlet_idle])
+  on_test_machine(() => {
     result = run_command("--limit 4999 --add 4000 -", input: dump)
     expect result.exit_code == 4 and result.stderr == warned([1, 2], 3, 3)
     expect result.stdout.ends_with("\nNo room for this equipment\n")
@@ -1205,16 +1208,17 @@ test "the warning leaves the exit code at 4 where there's no room" with scenario
 
 test "there's no warning if no sample is discarded, or if all are" with scenarios {
   options = "--limit 10000 --add 4000"
-  with_tool(() => {
-    tolerated = run_command("--tolerance 1 {options} -", input: setup + outlet_idle + outlet_in_use)
+  both = dump_of(four_outlets, [outlet_idle, outlet_in_use])
+  only_in_use = dump_of(four_outlets, [outlet_in_use])
+  on_test_machine(() => {
+    tolerated = run_command("--tolerance 1 {options} -", input: both)
     expect tolerated.exit_code == 4 and tolerated.stderr == ""
-    expect run_command("{options} -", input: setup + outlet_in_use)
-      == run_command("-", input: setup + outlet_in_use)
+    expect run_command("{options} -", input: only_in_use) == run_command("-", input: only_in_use)
   })
 }
 
 test "if the discards can't be written, there's no report" with scenarios {
-  with_tool(() => {
+  on_test_machine(() => {
     Stderr.write.answer_next(:failed(:full))
     result = run_command("-", input: rack_dump)
     expect result.exit_code == 3 and result.stdout == ""
@@ -1223,10 +1227,10 @@ test "if the discards can't be written, there's no report" with scenarios {
 
 test "whichever line of standard error is lost, no report is printed" with scenarios {
   samples = List.filled_by(each(0..=3), _ => each(outlet_idle, outlet_in_use))
-  dump = setup + samples.join("") + each("", "damage\n")
+  dump = dump_of(four_outlets, samples) + each("", "damage\n")
   options = each("", "--limit 10000", "--last 1 --limit 4999 --add 4000")
   lost_line = each(0..=3)
-  with_tool(() => {
+  on_test_machine(() => {
     usual = run_command("{options} -", input: dump)
     for _ in 0..lost_line { Stderr.write.answer_next(:done) }
     Stderr.write.answer_next(:failed(:full))
@@ -1244,10 +1248,10 @@ test "what a dump can't show gives a plan with no message, as README.md warns" w
   zeros = Sample { outlets: [0, 0, 0], totals: [0, 0, 0] }
   stuck_sensor = Sample { outlets: [0, 9000, 9000], totals: [5000, 9000, 9000] }
   whole = dump_of(Phase.all, samples_drawing([0, 9000]))
-  cut_short = whole[..whole.size - "sample\n0200: 2328 03E8 03E8\n0300: 2328 03E8 03E8\n".size]
+  cut_short = whole[..whole.size - sample_lines(samples_drawing([9000])).size]
   dump: Text =
     each(cut_short, dump_of(Phase.all, [loaded, zeros]), dump_of(Phase.all, [stuck_sensor]))
-  with_tool(() => {
+  on_test_machine(() => {
     result = run_command("--last 1 --limit 10000 --add 4000 -", input: dump)
     expect result.exit_code == 0 and result.stderr == ""
     expect result.stdout.contains("\nPlug 4000 mA into outlet 1 on L1\n")
@@ -1255,7 +1259,7 @@ test "what a dump can't show gives a plan with no message, as README.md warns" w
 }
 
 test "a repeated --limit takes its last value" with scenarios {
-  with_tool(() => {
+  on_test_machine(() => {
     result = run_command("--limit 9000 --limit 60000 -", input: spare_dump)
     expect result.exit_code == 0 and result == run_command("--limit 60000 -", input: spare_dump)
   })
