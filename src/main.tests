@@ -3,7 +3,8 @@ import file_details
 import random { Rng }
 import sim
 import server/scenarios { CommandResult, main_host, run_command, start_command, write_file }
-import ./helpers { dump_of, irregular_wiring, sample_lines }
+import ./command_tests/model { model_result }
+import ./helpers { dump_of, sample_lines }
 import ./strip { Phase, Sample, Wiring }
 
 const readme: Str = embed "../README.md"
@@ -32,7 +33,7 @@ const over_by_10_report = """
 
 // Lets the scene run the command. The machine has one file, "strip", whose one sample is accepted
 // with a tolerance of 10.
-fn on_test_machine(scene: fn()) {
+pub fn on_test_machine(scene: fn()) {
   scenarios.run(
     main,
     autostart: false,
@@ -156,229 +157,6 @@ test "the help explains --last, --limit and --add" with scenarios {
   })
 }
 
-fn model_imbalance(loads: [Int]) -> Text {
-  spread = loads.sorted()[2] - loads.sorted()[0]
-  if spread == 0 { return "0%" }
-
-  // Count up for as long as that many means fit in 100 times the spread.
-  var percent = 0
-  while (percent + 1) * loads.sum() <= 3 * 100 * spread { percent += 1 }
-  if percent == 0 { "<1%" } else { "{percent}%" }
-}
-
-fn model_report(outlets_of: [List<Int>], kept: [Sample]) -> Text {
-  loads = [0, 1, 2].map(phase => kept.sum(sample => Int(sample.totals[phase])) / kept.size)
-  width = "{loads.sorted()[2]}".size
-  var report = "Phase  {"Load".pad_start(width + 3)}  Outlets\n"
-  for phase, load in loads {
-    report.add("L{phase + 1}     {"{load}".pad_start(width)} mA ")
-    for outlet in outlets_of[phase] { report.add(" {outlet + 1}") }
-    report.add(if outlets_of[phase].is_empty() { " none\n" } else { "\n" })
-  }
-
-  "{report}\nImbalance: {model_imbalance(loads)}\nAccepted samples: {kept.size}\n"
-}
-
-data ModelPhase { load: Int, peak: Int, idle: List<Int> }
-
-fn model_phase(phase: Int, outlets: [Int], kept: [Sample]) -> ModelPhase {
-  totals = kept.map(sample => Int(sample.totals[phase]))
-  sums = kept.map(sample => outlets.sum(outlet => Int(sample.outlets[outlet])))
-  idle = outlets.filter(outlet => kept.all(sample => sample.outlets[outlet] == 0))
-  ModelPhase {
-    load: totals.sum() / kept.size,
-    peak: (totals + sums).sorted().reversed()[0],
-    idle: idle.map(outlet => outlet + 1),
-  }
-}
-
-fn model_headroom(phases: [ModelPhase], limit: Int) -> Text {
-  var lines = ""
-  for index, phase in phases {
-    lines.add("L{index + 1}: peak {phase.peak} mA, ")
-    if phase.peak > limit {
-      lines.add("over by {phase.peak - limit} mA, idle outlets")
-    } else {
-      lines.add("headroom {limit - phase.peak} mA, idle outlets")
-    }
-
-    for number in phase.idle { lines.add(" {number}") }
-    lines.add(if phase.idle.is_empty() { " none\n" } else { "\n" })
-  }
-
-  lines
-}
-
-data ModelPlan { gap: Int, targets: List<Int>, lines: Text }
-
-// Plugs the devices in one at a time, and returns none if one doesn't fit.
-fn model_plugging(
-  take phases: List<ModelPhase>,
-  limit: Int,
-  devices: [Int],
-  targets: [Int],
-) -> ModelPlan? {
-  var lines = ""
-  for device, milliamps in devices {
-    edit phase = phases[targets[device]]
-    phase.load += milliamps
-    phase.peak += milliamps
-    if phase.idle.is_empty() or phase.peak > limit { return none }
-    lines.add("Plug {milliamps} mA into outlet {phase.idle.remove(0)} on L{targets[device] + 1}\n")
-  }
-
-  loads = phases.map(phase => phase.load).sorted()
-  lines.add("Imbalance after: {model_imbalance(loads)}\n")
-  ModelPlan { gap: loads[2] - loads[0], targets, lines }
-}
-
-fn model_plan(phases: [ModelPhase], limit: Int, devices: [Int]) -> ModelPlan? {
-  var plans = List<ModelPlan>()
-  for code in 0..3.pow(devices.size) {
-    targets = List.filled_by(devices.size, device => code / 3.pow(device) % 3)
-    if model_plugging(phases, limit, devices, targets) is some(plan) { plans.push(plan) }
-  }
-
-  plans.sorted_by(plan => (plan.gap, plan.targets[..])).first()
-}
-
-// Works out all that the command prints from its requirements, with none of the program's code.
-fn model_result(
-  wiring: [Phase],
-  samples: [Sample],
-  tolerance: Int,
-  limit: Int?,
-  devices: [Int],
-  latest: Int?,
-) -> CommandResult {
-  if samples.is_empty() { return refusal(1, "the dump has no samples") }
-
-  var outlets_of = List.filled(3, List<Int>()), kept = List<Sample>(), stderr = ""
-  var latest_kept = 0
-  for outlet, phase in wiring { outlets_of[Int(phase)].push(outlet) }
-
-  for index, sample in samples {
-    sums = outlets_of.map(outlets => outlets.sum(outlet => Int(sample.outlets[outlet])))
-    if [0, 1, 2].find_where(phase => sums[phase] > sample.totals[phase] + tolerance) is some(over) {
-      stderr.add("phase-readout: sample {index + 1} discarded: L{over + 1}'s outlets add up to")
-      stderr.add(
-        " {sums[over]} mA, over its total of {sample.totals[over]} mA plus {tolerance} mA\n"
-      )
-    } else {
-      kept.push(sample)
-      latest_kept = index + 1
-    }
-  }
-
-  if kept.is_empty() {
-    return CommandResult {
-      exit_code: 1,
-      stderr: "{stderr}phase-readout: every sample was discarded\n",
-    }
-  }
-
-  if limit is not none and kept.size < samples.size {
-    stderr.add("phase-readout: warning: discarded {samples.size - kept.size} of {samples.size}")
-    stderr.add(" samples, so a peak may be higher and an idle outlet in use;")
-    stderr.add(" the latest accepted is sample {latest_kept}\n")
-  }
-
-  if latest is some(count) {
-    while kept.size > count { _ = kept.remove(0) }
-  }
-
-  var stdout = model_report(outlets_of, kept)
-  most = limit else return CommandResult { stdout, stderr }
-  phases = [0, 1, 2].map(phase => model_phase(phase, outlets_of[phase], kept))
-  stdout.add("\n{model_headroom(phases, most)}")
-  if devices.is_empty() { return CommandResult { stdout, stderr } }
-
-  plan = model_plan(phases, most, devices) else return CommandResult {
-    exit_code: 4,
-    stdout: "{stdout}\nNo room for this equipment\n",
-    stderr,
-  }
-
-  CommandResult { stdout: "{stdout}\n{plan.lines}", stderr }
-}
-
-fn expect_as_modeled(
-  wiring: [Phase],
-  samples: [Sample],
-  tolerance: Int,
-  limit: Int? = none,
-  devices: [Int] = [],
-  latest: Int? = none,
-) {
-  var options = "-t {tolerance}"
-  if latest is some(count) { options.add(" --last {count}") }
-  if limit is some(most) { options.add(" --limit {most}") }
-  if not devices.is_empty() {
-    options.add(" --add {devices.map(device => "{device}").join(",")}")
-  }
-
-  on_test_machine(() => {
-    expect run_command("{options} -", input: dump_of(wiring, samples))
-      == model_result(wiring, samples, tolerance, limit, devices, latest)
-  })
-}
-
-// These readings are small, so that ties, idle phases and near misses are common.
-type Small = u16 where it <= 12
-data Reading { outlets: [Small; 4], totals: [Small; 3] }
-
-test "the command matches a simple model" (
-  wiring: [Phase; 4],
-  readings: List<Reading>,
-  tolerance: Small,
-) with scenarios {
-  samples = readings.map(reading => Sample {
-    outlets: reading.outlets.map(outlet => u16(outlet)),
-    totals: [reading.totals[0], reading.totals[1], reading.totals[2]],
-  })
-
-  expect_as_modeled(wiring, samples, tolerance)
-}
-
-// Each phase's outlets share its total plus the tolerance, or a milliamp more or less than that.
-fn borderline_sample(edit rng: Rng, wiring: [Phase], totals: [u16; 3], tolerance: Int) -> Sample {
-  var outlets = List.filled(wiring.size, u16(0))
-  for index, phase in Phase.all {
-    var left = totals[index] + tolerance + [-1, 0, 0, 0, 1][rng.below(5)]
-    var outlets_left = wiring.count(wired_to => wired_to == phase)
-    for outlet, wired_to in wiring {
-      if wired_to != phase { continue }
-
-      share = if outlets_left == 1 { left } else { rng.below(2 * left / outlets_left + 1) }
-      outlets[outlet] = u16(share)
-      left -= share
-      outlets_left -= 1
-    }
-  }
-
-  Sample { outlets, totals }
-}
-
-type RackSize = Int where 24 <= it <= 48
-
-test "the command matches the model on a strip of real size" (seed: Int, outlet_count: RackSize)
-    with scenarios {
-  var rng = random.new(seed)
-  wiring = irregular_wiring(edit rng, outlet_count)
-  tolerance = rng.below(2000)
-
-  // These give equal loads, loads on either side of 1% apart, and loads that are far apart.
-  base = 1000 + rng.below(15_000)
-  variation = [1, 3, base / 30, 16_000][rng.below(4)]
-  samples = List.filled_by(1 + rng.below(8), _ => {
-    var totals: [u16; 3] = [0; 3]
-    for edit total in totals { total = u16(base + rng.below(variation)) }
-    borderline_sample(edit rng, wiring, totals, tolerance)
-  })
-
-  expect_as_modeled(wiring, samples, tolerance)
-}
-
 test "the imbalance is that of the printed loads, and not of any one sample" with scenarios {
   (first, second): ([u16; 3], [u16; 3]) =
     each(([3000, 1000, 2000], [1000, 3000, 2000]), ([1000, 1000, 1001], [1000, 1000, 1000]))
@@ -387,11 +165,6 @@ test "the imbalance is that of the printed loads, and not of any one sample" wit
     result = run_command("-", input: dump_of([:l1], samples))
     expect result.stdout.ends_with("\nImbalance: 0%\nAccepted samples: 2\n")
   })
-}
-
-test "the command matches the model on either side of 0% and of 1%" with scenarios {
-  third = each(9899, 9900, 9901, 9999, 10_000, 10_001, 10_100, 10_101)
-  expect_as_modeled([:l1], [Sample { outlets: [0], totals: [10_000, 10_000, u16(third)] }], 0)
 }
 
 test "a limit shows each phase's peak, headroom and idle outlets" with scenarios {
@@ -647,39 +420,6 @@ test "the other failures keep their exit codes where there's no room" with scena
   })
 }
 
-// Some outlets are idle, and some are used now and then. One sample in four is a glitch, in which
-// any outlet may be used. In the others, a phase's total is just above or below its outlets' sum.
-fn partly_idle_samples(edit rng: Rng, wiring: [Phase], unit: Int) -> List<Sample> {
-  is_used = wiring.map(_ => rng.below(3) == 0)
-  List.filled_by(1 + rng.below(4), _ => {
-    is_glitch = rng.below(4) == 0
-    outlets = is_used.map(used => u16(if used or is_glitch { rng.below(3) * unit } else { 0 }))
-    var totals: [u16; 3] = [0; 3]
-    for outlet, phase in wiring { totals[Int(phase)] += outlets[outlet] }
-    for edit total in totals { total = u16(max(0, total + (rng.below(4) - 1) * unit)) }
-    if is_glitch { totals[rng.below(3)] = 0 }
-    Sample { outlets, totals }
-  })
-}
-
-// Currents are small multiples of the unit, so that ties and exact fits are common.
-fn expect_plan_as_modeled(seed: Int) {
-  var rng = random.new(seed)
-  unit = [1, 1, 100, 1000][rng.below(4)]
-  wiring = irregular_wiring(edit rng, 1 + rng.below(24))
-  samples = partly_idle_samples(edit rng, wiring, unit)
-  limit = (1 + rng.below(16)) * unit
-  devices = List.filled_by(rng.below(7), _ => (1 + rng.below(4)) * unit)
-  expect_as_modeled(wiring, samples, tolerance: unit, limit, devices)
-}
-
-test "peaks and plans match the model" (seed: Int) with scenarios { expect_plan_as_modeled(seed) }
-
-// A scenario gets few generated inputs, and those can miss a plan beside a phase that's over.
-test "peaks and plans match the model on 300 fixed strips" with scenarios {
-  expect_plan_as_modeled(each(0..300))
-}
-
 test "a discarded sample changes no peak, idle outlet or plan" with scenarios {
   // It would raise every peak, and leave no outlet idle.
   discarded = sample_lines([Sample { outlets: [1, 1, 1, 1, 1, 1], totals: [65_535, 65_535, 0] }])
@@ -893,26 +633,6 @@ test "a sample older than those used changes no load, peak, idle outlet or plan"
   })
 }
 
-// Each stretch of samples has its equipment on other outlets.
-fn expect_latest_as_modeled(seed: Int) {
-  var rng = random.new(seed)
-  unit = [1, 100][rng.below(2)]
-  wiring = irregular_wiring(edit rng, 1 + rng.below(24))
-  var samples = List<Sample>()
-  for _ in 0..1 + rng.below(5) { samples.append(partly_idle_samples(edit rng, wiring, unit)) }
-
-  limit = (1 + rng.below(16)) * unit
-  devices = List.filled_by(rng.below(4), _ => (1 + rng.below(4)) * unit)
-  latest = 1 + rng.below(samples.size + 1)
-  expect_as_modeled(wiring, samples, tolerance: unit, limit, devices, latest)
-}
-
-test "--last matches the model" (seed: Int) with scenarios { expect_latest_as_modeled(seed) }
-
-test "--last matches the model on 200 fixed strips" with scenarios {
-  expect_latest_as_modeled(each(0..200))
-}
-
 // One sample for each of these currents, which outlet 1 draws on L1.
 fn samples_drawing(currents: [u16]) -> List<Sample> {
   currents.map(current => Sample { outlets: [current, 1000, 1000], totals: [current, 1000, 1000] })
@@ -975,7 +695,7 @@ fn two_versions(edit rng: Rng) -> (List<Sample>, List<Sample>) {
 }
 
 fn modeled_plan(samples: [Sample]) -> CommandResult {
-  model_result(Phase.all, samples, tolerance: 0, limit: 10_000, devices: [4000], latest: none)
+  model_result(Phase.all, samples, tolerance: 0, limit: 10_000, devices: [4000], last_count: none)
 }
 
 test "an overwritten dump gives the answer for one whole version, or is refused" with scenarios {
