@@ -82,7 +82,7 @@ It exits with 0 if it printed a report, or 4 if that report says there's no room
 - The whole dump is still read. Damage anywhere refuses it, and every discard is explained, however old it is. A run takes up to about a fifth longer.
 
 **Before you rely on it:**
-- An earlier peak isn't seen. Above, L1 had carried 9000 mA, which is over the limit.
+- An earlier peak isn't seen. Above, L1 had carried 9600 mA, which is over the limit.
 - Nor is equipment that only ran earlier, such as a nightly backup. Its outlet shows as idle, and a plan leaves no room for its load.
 - If the dump ends with many discards, the samples that are used come from before them, and may be old. Look at the discards' numbers on standard error. With `--limit`, the warning names the latest accepted sample.
 - If the dump is cut between samples, older ones pass for the latest. If it ends with samples of all zeros, a loaded strip can show as empty. Either can hide a load from the plan, with no message.

@@ -9,16 +9,16 @@ import ./strip { Phase, Sample, Wiring }
 
 const readme: Str = embed "../README.md"
 const rack_dump: Str = embed "../examples/rack.dump"
-const spare_dump: Str = embed "../examples/spare.dump"
-const moved_example: Str = embed "../examples/moved.dump"
+pub const spare_dump: Str = embed "../examples/spare.dump"
+pub const moved_dump: Str = embed "../examples/moved.dump"
 
-const four_outlets: Wiring = [:l1, :l2, :l3, :l1]
+pub const four_outlets: Wiring = [:l1, :l2, :l3, :l1]
 
 // L1's outlets add up to 10 mA more than its total.
 const over_by_10 = Sample { outlets: [1000, 1000, 900, 110], totals: [1100, 1000, 900] }
 
 // L3 reads 0 mA, though its outlet draws 900.
-const glitch = Sample { outlets: [1000, 1000, 900, 0], totals: [65_535, 1000, 0] }
+pub const glitch = Sample { outlets: [1000, 1000, 900, 0], totals: [65_535, 1000, 0] }
 
 const over_by_10_report = """
   Phase     Load  Outlets
@@ -42,8 +42,15 @@ pub fn on_test_machine(scene: fn()) {
   )
 }
 
-fn refusal(exit_code: u8, message: Str) -> CommandResult {
+pub fn refusal(exit_code: u8, message: Str) -> CommandResult {
   CommandResult { exit_code, stderr: "phase-readout: {message}\n" }
+}
+
+pub fn expect_wrong_option(arguments: Str, option: Str) {
+  on_test_machine(() => {
+    result = run_command("-t 10 {arguments} strip")
+    expect result.exit_code == 2 and result.stdout == "" and result.stderr.contains(option)
+  })
 }
 
 test "a dump is read from a file or from standard input" with scenarios {
@@ -103,14 +110,6 @@ test "damage after a discarded sample is all that's reported" with scenarios {
   })
 }
 
-test "a tolerance must be a whole number that isn't negative" with scenarios {
-  tolerance = each("-1", "1.5", "lots", "9223372036854775808")
-  on_test_machine(() => {
-    result = run_command("--tolerance {tolerance} strip")
-    expect result.exit_code == 2 and result.stdout == "" and result.stderr.contains("--tolerance")
-  })
-}
-
 test "a report that can't be written is an error" with scenarios {
   on_test_machine(() => {
     process = start_command("-t 10 strip")
@@ -137,7 +136,7 @@ test "README.md's examples give what they show" with scenarios {
   (options, name, dump) = each(
     ("--tolerance 50", "rack", rack_dump),
     ("--limit 10000 --add 1500", "spare", spare_dump),
-    ("--last 2 --limit 8000", "moved", moved_example),
+    ("--last 2 --limit 8000", "moved", moved_dump),
   )
   on_test_machine(() => {
     result = run_command("{options} -", input: dump)
@@ -145,15 +144,6 @@ test "README.md's examples give what they show" with scenarios {
       .map(line => if line == "" { "\n" } else { "    {line}\n" })
     expect result.exit_code == 0
     expect readme.contains("{options} examples/{name}.dump\n{shown.join("")}\n")
-  })
-}
-
-test "the help explains --last, --limit and --add" with scenarios {
-  on_test_machine(() => {
-    help = run_command("--help").stdout
-    expect help.contains("--last COUNT") and help.contains("latest COUNT accepted samples")
-    expect help.contains("--limit MILLIAMPS") and help.contains("any one phase may carry")
-    expect help.contains("--add LIST") and help.contains("1500,800,800")
   })
 }
 
@@ -195,27 +185,6 @@ test "a limit shows each phase's peak, headroom and idle outlets" with scenarios
 
       """
   })
-}
-
-test "a limit can be from 1 to 65535" with scenarios {
-  (limit, margin) = each((1, "over by 899"), (65_535, "headroom 64635"))
-  on_test_machine(() => {
-    result = run_command("-t 10 --limit {limit} strip")
-    expect result.exit_code == 0
-    expect result.stdout.ends_with("\nL3: peak 900 mA, {margin} mA, idle outlets none\n")
-  })
-}
-
-fn expect_wrong_option(arguments: Str, option: Str) {
-  on_test_machine(() => {
-    result = run_command("-t 10 {arguments} strip")
-    expect result.exit_code == 2 and result.stdout == "" and result.stderr.contains(option)
-  })
-}
-
-test "any other limit is refused" with scenarios {
-  limit = each("0", "65536", "-1", "1.5", "5A", "", "9223372036854775808")
-  expect_wrong_option("--limit={limit}", "--limit")
 }
 
 test "a device avoids the lightest phase if its peak leaves no room" with scenarios {
@@ -370,41 +339,6 @@ test "twelve devices get the most even plan" with scenarios {
   })
 }
 
-test "devices need a limit" with scenarios { expect_wrong_option("--add 1500", "--limit") }
-
-test "a list has 1 to 12 numbers from 1 to 65535, with only a comma between them" with scenarios {
-  thirteen = "100,".repeat(12) + "100"
-  list: Str = each(
-    "",
-    ",",
-    "1,",
-    ",1",
-    "1,,2",
-    "'1, 2'",
-    "1;2",
-    "0",
-    "5,0",
-    "65536",
-    "-1",
-    "+1",
-    "1.5",
-    "0x10",
-    "18446744073709551617",
-    thirteen,
-  )
-  expect_wrong_option("--limit 10000 --add={list}", "--add")
-}
-
-test "a repeated --add loses no device, and can't get past twelve" with scenarios {
-  on_test_machine(() => {
-    joined = run_command("--limit 20000 --add 1,0800,5 -", input: spare_dump)
-    expect joined.exit_code == 0
-    expect run_command("--limit 20000 --add 1 --add 800,5 -", input: spare_dump) == joined
-  })
-
-  expect_wrong_option("--limit 10000 --add 1,1,1,1,1,1 --add 1,1,1,1,1,1,1", "--add")
-}
-
 test "the other failures keep their exit codes where there's no room" with scenarios {
   options = "-t 10 --limit 1 --add 65535"
   on_test_machine(() => {
@@ -429,207 +363,6 @@ test "a discarded sample changes no peak, idle outlet or plan" with scenarios {
     result = run_command("--limit 10000 --add 1500,1000 -", input: dump)
     expect without.exit_code == 0 and result.exit_code == 0
     expect result.stdout == without.stdout and result.stderr.contains("discarded")
-  })
-}
-
-// A server that draws 3000 mA moves from outlet 4 to outlet 6 after the third sample.
-const moved_dump = """
-  0000: 4D33 0009
-  0100: 0001 0002 0003 0001 0002 0003 0001 0002 0003
-  sample
-  0200: 2328 1770 0BB8
-  0300: 1770 1770 0BB8 0BB8 0000 0000 0000 0000 0000
-  sample
-  0200: 2580 1770 0BB8
-  0300: 19C8 1770 0BB8 0BB8 0000 0000 0000 0000 0000
-  sample
-  0200: 2328 1770 0BB8
-  0300: 1770 1770 0BB8 0BB8 0000 0000 0000 0000 0000
-  sample
-  0200: 1770 170C 1770
-  0300: 1770 170C 0BB8 0000 0000 0BB8 0000 0000 0000
-  sample
-  0200: 1839 17D4 1770
-  0300: 1839 17D4 0BB8 0000 0000 0BB8 0000 0000 0000
-
-  """
-
-test "--last bases the loads on the latest samples" with scenarios {
-  stdout = """
-    Phase     Load  Outlets
-    L1     6100 mA  1 4 7
-    L2     6000 mA  2 5 8
-    L3     6000 mA  3 6 9
-
-    Imbalance: 1%
-    Accepted samples: 2
-
-    """
-  on_test_machine(() => {
-    expect run_command("--last 2 -", input: moved_dump) == CommandResult { stdout }
-  })
-}
-
-test "the oldest sample that's used counts for peaks and idle outlets, and none before it"
-    with scenarios {
-  stdout = """
-    Phase     Load  Outlets
-    L1     7067 mA  1 4 7
-    L2     6000 mA  2 5 8
-    L3     5000 mA  3 6 9
-
-    Imbalance: 34%
-    Accepted samples: 3
-
-    L1: peak 9000 mA, headroom 1000 mA, idle outlets 7
-    L2: peak 6100 mA, headroom 3900 mA, idle outlets 5 8
-    L3: peak 6000 mA, headroom 4000 mA, idle outlets 9
-
-    """
-  on_test_machine(() => {
-    expect run_command("--last 3 --limit 10000 -", input: moved_dump) == CommandResult { stdout }
-  })
-}
-
-test "a plan can use an outlet that was emptied before the latest samples" with scenarios {
-  stdout = """
-    Phase     Load  Outlets
-    L1     6100 mA  1 4 7
-    L2     6000 mA  2 5 8
-    L3     6000 mA  3 6 9
-
-    Imbalance: 1%
-    Accepted samples: 2
-
-    L1: peak 6201 mA, headroom 1799 mA, idle outlets 4 7
-    L2: peak 6100 mA, headroom 1900 mA, idle outlets 5 8
-    L3: peak 6000 mA, headroom 2000 mA, idle outlets 9
-
-    Plug 1500 mA into outlet 4 on L1
-    Plug 1500 mA into outlet 5 on L2
-    Plug 1500 mA into outlet 9 on L3
-    Imbalance after: 1%
-
-    """
-  on_test_machine(() => {
-    expect run_command("--last 2 --limit 8000 --add 1500,1500 --add 1500 -", input: moved_dump)
-      == CommandResult { stdout }
-  })
-}
-
-test "with fewer samples than --last asks for, all are used" with scenarios {
-  stdout = """
-    Phase     Load  Outlets
-    L1     7960 mA  1 4 7
-    L2     6000 mA  2 5 8
-    L3     4200 mA  3 6 9
-
-    Imbalance: 62%
-    Accepted samples: 5
-
-    L1: peak 9600 mA, over by 1600 mA, idle outlets 7
-    L2: peak 6100 mA, headroom 1900 mA, idle outlets 5 8
-    L3: peak 6000 mA, headroom 2000 mA, idle outlets 9
-
-    No room for this equipment
-
-    """
-  on_test_machine(() => {
-    expect run_command("--last 1000000 --limit 8000 --add 1500,1500,1500 -", input: moved_dump)
-      == CommandResult { exit_code: 4, stdout }
-  })
-}
-
-test "a discard before the latest samples is still explained" with scenarios {
-  dump = """
-    0000: 4D33 0009
-    0100: 0001 0002 0003 0001 0002 0003 0001 0002 0003
-    sample
-    0200: 2328 1770 0BB8
-    0300: 1770 1770 0BB8 0BB8 0000 0000 0000 0000 0000
-    sample
-    0200: 2328 13EC 0BB8
-    0300: 1770 1770 0BB8 0BB8 0000 0000 0000 0000 0000
-    sample
-    0200: 2580 1770 0BB8
-    0300: 19C8 1770 0BB8 0BB8 0000 0000 0000 0000 0000
-    sample
-    0200: 1770 170C 1770
-    0300: 1770 170C 0BB8 0000 0000 0BB8 0000 0000 0000
-    sample
-    0200: 1839 17D4 1770
-    0300: 1839 17D4 0BB8 0000 0000 0BB8 0000 0000 0000
-
-    """
-  stdout = """
-    Phase     Load  Outlets
-    L1     6201 mA  1 4 7
-    L2     6100 mA  2 5 8
-    L3     6000 mA  3 6 9
-
-    Imbalance: 3%
-    Accepted samples: 1
-
-    """
-  stderr = "phase-readout: sample 2 discarded: L2's outlets add up to 6000 mA,"
-    + " over its total of 5100 mA plus 50 mA\n"
-  on_test_machine(() => {
-    expect run_command("--tolerance 50 --last 1 -", input: dump) == CommandResult { stdout, stderr }
-  })
-}
-
-test "damage before the latest samples still refuses the dump" with scenarios {
-  dump = moved_dump.replace("0300: 1770", "0300: 17G0")
-  on_test_machine(() => {
-    expect run_command("--last 1 -", input: dump)
-      == refusal(2, "line 5: register 0300 needs four hex digits")
-  })
-}
-
-test "a count must be a whole number from 1 to 1000000" with scenarios {
-  count = each("0", "1000001", "-1", "1.5", "1h", "", "9223372036854775808")
-  expect_wrong_option("--last '{count}'", "--last")
-}
-
-test "a repeated --last takes its last value" with scenarios {
-  on_test_machine(() => {
-    result = run_command("--last 1 --last 2 -", input: moved_dump)
-    expect result.exit_code == 0 and result.stdout.ends_with("\nAccepted samples: 2\n")
-  })
-}
-
-test "a discard among the latest samples doesn't count toward --last" with scenarios {
-  discarded = sample_lines([Sample { outlets: List.filled(9, 1), totals: [65_535, 65_535, 0] }])
-  dump =
-    each(moved_dump + discarded.repeat(2), moved_dump.replace("sample\n", discarded + "sample\n"))
-  options = "--last 2 --limit 8000 --add 1500,1500"
-  on_test_machine(() => {
-    without = run_command("{options} -", input: moved_dump)
-    result = run_command("{options} -", input: dump)
-    expect without.exit_code == 0 and result.exit_code == 0
-    expect result.stdout == without.stdout
-    expect result.stderr != ""
-      and result.stderr == run_command("--limit 8000 -", input: dump).stderr
-  })
-}
-
-test "with no accepted sample, --last gives the same messages and exits with 1" with scenarios {
-  dump = dump_of(four_outlets, List.filled(each(0, 2), glitch))
-  on_test_machine(() => {
-    result = run_command("--last 1 -", input: dump)
-    expect result.exit_code == 1 and result == run_command("-", input: dump)
-  })
-}
-
-test "a sample older than those used changes no load, peak, idle outlet or plan" with scenarios {
-  // It would raise every load and peak, and leave no outlet idle.
-  older = sample_lines([Sample { outlets: [1, 1, 1, 1, 1, 1], totals: [65_535; 3] }])
-  (head, some(samples)) = spare_dump.cut_text("sample\n") else panic("the dump has samples")
-  dump = "{head}{older.repeat(each(1..=7))}sample\n{samples}"
-  on_test_machine(() => {
-    without = run_command("--limit 10000 --add 1500,1000 -", input: spare_dump)
-    expect without.exit_code == 0
-    expect run_command("--last 3 --limit 10000 --add 1500,1000 -", input: dump) == without
   })
 }
 
@@ -795,74 +528,6 @@ test "a half-written dump isn't reported on, though it goes on to grow" with sce
   })
 }
 
-const thousands_comma = "--add: leave out a thousands comma, or give such devices separately,"
-  + " as in --add 50 --add 800 (see --help)"
-
-test "a thousands comma doesn't make two small devices out of a large one" with scenarios {
-  list = each("1,800", "1500,12,050,2000", "2,000")
-  on_test_machine(() => {
-    expect run_command("--limit 10000 --add 1800 -", input: spare_dump).exit_code == 4
-    expect run_command("--limit 10000 --add {list} -", input: spare_dump)
-      == refusal(2, thousands_comma)
-  })
-}
-
-test "no current that's written with a thousands comma is ever planned for" (
-  earlier: Milliamps?,
-  thousands: Milliamps,
-  later: Milliamps?,
-) with scenarios {
-  var list = max(thousands, 1000).with_commas()
-  if earlier is some(device) { list = "{device},{list}" }
-  if later is some(device) { list = "{list},{device}" }
-  on_test_machine(() => {
-    expect run_command("--limit 65535 --add {list} -", input: spare_dump)
-      == refusal(2, thousands_comma)
-  })
-}
-
-test "a list is refused just where three digits directly follow one or two" with scenarios {
-  widths = [each(1..=5), each(1..=5), each(1..=5)]
-  numbers = widths.map(width => 7.zero_pad(width))
-  on_test_machine(() => {
-    separate = run_command("--limit 20000 --add {numbers.join(" --add ")} -", input: spare_dump)
-    joined = run_command("--limit 20000 --add {numbers.join(",")} -", input: spare_dump)
-    is_refused = widths is [1 | 2, 3, _] | [_, 1 | 2, 3]
-    expect separate.exit_code == 0
-    expect joined == if is_refused { refusal(2, thousands_comma) } else { separate }
-  })
-}
-
-test "small devices can be given separately, or where no comma could be a thousands comma"
-    with scenarios {
-  nine_outlets = dump_of(List.filled_by(9, outlet => Phase.all[outlet % 3]), [
-    Sample { outlets: [3000, 2000, 2500, 0, 0, 0, 0, 0, 0], totals: [3000, 2000, 2500] },
-  ])
-  on_test_machine(() => {
-    separate = run_command("--limit 10000 --add 50 --add 800 -", input: spare_dump)
-    expect separate.exit_code == 0 and separate.stdout.ends_with("""
-
-      Plug 50 mA into outlet 5 on L2
-      Plug 800 mA into outlet 6 on L3
-      Imbalance after: 53%
-
-      """)
-
-    joined = run_command("--limit 10000 --add 100,800,50,1200,5,20 -", input: nine_outlets)
-    expect joined.exit_code == 0 and joined.stdout.ends_with("""
-
-      Plug 100 mA into outlet 4 on L1
-      Plug 800 mA into outlet 6 on L3
-      Plug 50 mA into outlet 7 on L1
-      Plug 1200 mA into outlet 5 on L2
-      Plug 5 mA into outlet 9 on L3
-      Plug 20 mA into outlet 8 on L2
-      Imbalance after: 4%
-
-      """)
-  })
-}
-
 // Outlet 4 starts to draw 8001 mA, which puts L1's outlets 1 mA over its total.
 const outlet_idle = Sample { outlets: [1000, 5000, 5000, 0], totals: [1000, 5000, 5000] }
 const outlet_in_use = Sample { outlets: [1000, 5000, 5000, 8001], totals: [9000, 5000, 5000] }
@@ -975,12 +640,5 @@ test "what a dump can't show gives a plan with no message, as README.md warns" w
     result = run_command("--last 1 --limit 10000 --add 4000 -", input: dump)
     expect result.exit_code == 0 and result.stderr == ""
     expect result.stdout.contains("\nPlug 4000 mA into outlet 1 on L1\n")
-  })
-}
-
-test "a repeated --limit takes its last value" with scenarios {
-  on_test_machine(() => {
-    result = run_command("--limit 9000 --limit 60000 -", input: spare_dump)
-    expect result.exit_code == 0 and result == run_command("--limit 60000 -", input: spare_dump)
   })
 }
