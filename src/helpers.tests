@@ -16,6 +16,11 @@ pub fn arbitrary_sample(edit rng: Rng, outlet_count: Size) -> Sample {
   }
 }
 
+// One sample for each of these currents, which outlet 1 draws on L1. Each phase has one outlet.
+pub fn samples_drawing(currents: [u16]) -> List<Sample> {
+  currents.map(current => Sample { outlets: [current, 1000, 1000], totals: [current, 1000, 1000] })
+}
+
 fn register_lines(address: Int, values: [u16], per_line: Int) -> Text {
   var lines = "", next_address = address
   for chunk in values.chunks(per_line) {
