@@ -1,11 +1,8 @@
-// These tests run the real main, and the real C driver, on a simulated machine.
-import file_details
-import random { Rng }
-import sim
-import server/scenarios { CommandResult, main_host, run_command, start_command, write_file }
-import ./command_tests/model { model_result }
-import ./helpers { dump_of, sample_lines, samples_drawing }
-import ./strip { Phase, Sample, Wiring }
+// These tests, and those in command_tests/, run the real main and the real C driver on a simulated
+// machine. This file has what they share, and the tests of a plain run and of README.md.
+import server/scenarios { CommandResult, run_command, start_command }
+import ./helpers { dump_of, sample_lines }
+import ./strip { Sample, Wiring }
 
 const readme: Str = embed "../README.md"
 pub const rack_dump: Str = embed "../examples/rack.dump"
@@ -129,162 +126,5 @@ test "the imbalance is that of the printed loads, and not of any one sample" wit
   on_test_machine(() => {
     result = run_command("-", input: dump_of([:l1], samples))
     expect result.stdout.ends_with("\nImbalance: 0%\nAccepted samples: 2\n")
-  })
-}
-
-// A comment makes each sample 4 KB long, so that it takes several reads to get a few dozen.
-fn long_dump(samples: [Sample]) -> Text {
-  dump_of(Phase.all, samples).replace("sample\n", "sample\n#{"-".repeat(4000)}\n")
-}
-
-const dump_changed = "the dump changed while it was being read"
-
-// No run in these tests makes this many file operations.
-const last_operation = 16
-
-// Plans for 4000 mA from the file "live", and calls `change` just before that file operation.
-fn plan_while_changed(dump: Str, operation: Int, change: concurrent fn()) -> CommandResult {
-  write_file("live", dump)
-  scenarios.wait(each(0s, 1m))  // A dump that has just been written gets more checks.
-  (result, changed) = sim.pause_at_file_operation(
-    operation,
-    1m,
-    () => run_command("--limit 10000 --add 4000 live"),
-    _ => change(),
-  )
-
-  if operation == last_operation { expect changed is none }
-  result
-}
-
-fn overwrite(dump: Str, keeps_time: Bool) {
-  modified = main_host().run_function(() => io.open("live").stat().modified)
-  write_file("live", dump)
-  if keeps_time {
-    main_host().run_function(() => file_details.set_times("live", modified, modified))
-  }
-}
-
-test "a dump that's overwritten while it's read doesn't hide a load from the plan" with scenarios {
-  idle = List.filled(40, u16(0))
-  before = long_dump(samples_drawing(idle + [9000]))
-  after = long_dump(samples_drawing([9000] + idle))
-  keeps_time = each(false, true)
-  operation = each(1..=last_operation)
-  on_test_machine(() => {
-    result = plan_while_changed(before, operation, () => overwrite(after, keeps_time))
-    expect result == refusal(2, dump_changed)
-      or (result.exit_code == 4 and result.stdout.ends_with("\nNo room for this equipment\n"))
-  })
-}
-
-// Two versions of a dump, of up to 40 samples each. Either may be the longer. They differ in a few
-// samples, so they often begin alike.
-fn two_versions(edit rng: Rng) -> (List<Sample>, List<Sample>) {
-  var before = List.filled(1 + rng.below(40), u16(0))
-  var after = List.filled([before.size, 1 + rng.below(40)][rng.below(2)], u16(0))
-  before[rng.below(before.size)] = u16(1 + rng.below(9000))
-  after[rng.below(after.size)] = u16(1 + rng.below(9000))
-  (samples_drawing(before), samples_drawing(after))
-}
-
-fn modeled_plan(samples: [Sample]) -> CommandResult {
-  model_result(Phase.all, samples, tolerance: 0, limit: 10_000, devices: [4000], last_count: none)
-}
-
-test "an overwritten dump gives the answer for one whole version, or is refused" with scenarios {
-  var rng = random.new(each(0..12))
-  (before, after) = two_versions(edit rng)
-  keeps_time = each(false, true)
-  operation = each(1..=last_operation)
-  on_test_machine(() => {
-    result = plan_while_changed(
-      long_dump(before),
-      operation,
-      () => overwrite(long_dump(after), keeps_time),
-    )
-    expect [modeled_plan(before), modeled_plan(after), refusal(2, dump_changed)].has(result)
-  })
-}
-
-// The first two operations open the file and look at it. No program could tell if the overwriting
-// had stalled before then, nor tell it from appending once it's past the old dump's end.
-test "a dump that's left half overwritten during a run is never reported on" with scenarios {
-  var rng = random.new(each(0..12))
-  (before, after) = two_versions(edit rng)
-  written = after[..rng.below(min(before.size, after.size))]
-
-  // cp empties the file first, while dd conv=notrunc leaves what it hasn't reached.
-  left = if rng.below(2) == 0 { [] } else { before[written.size..] }
-  half_done = long_dump(written + left)
-  operation = each(3..=last_operation)
-  on_test_machine(() => {
-    result = plan_while_changed(long_dump(before), operation, () => write_file("live", half_done))
-    expect result == modeled_plan(before) or result == refusal(2, dump_changed)
-  })
-}
-
-test "a dump that's appended to, or replaced by renaming, is never refused" with scenarios {
-  var rng = random.new(each(0..4))
-  (before, other) = two_versions(edit rng)
-  is_renamed = each(false, true)
-  after = if is_renamed { other } else { before + other }
-  operation = each(1..=last_operation)
-  on_test_machine(() => {
-    result = plan_while_changed(long_dump(before), operation, () => {
-      write_file(if is_renamed { "next" } else { "live" }, long_dump(after))
-      if is_renamed { main_host().run_function(() => io.rename("next", "live")) }
-    })
-
-    expect result == modeled_plan(before) or result == modeled_plan(after)
-  })
-}
-
-// The file holds `halfway` from just before that file operation, and `after` once `time` is up.
-fn plan_while_written_in_two_steps(
-  before: [Sample],
-  halfway: [Sample],
-  after: [Sample],
-  operation: Int,
-  time: Duration,
-) -> CommandResult {
-  write_file("live", long_dump(before))
-  (result, _) = sim.pause_at_file_operation(
-    operation,
-    1m,
-    () => {
-      process = start_command("--limit 10000 --add 4000 live")
-      scenarios.wait(time)
-      write_file("live", long_dump(after))
-      exit_code = process.wait_for_exit(1m) else panic("the command ends")
-      CommandResult { exit_code, stdout: process.stdout(), stderr: process.stderr() }
-    },
-    _ => if scenarios.read_file("live") == long_dump(before) {
-      write_file("live", long_dump(halfway))
-    },
-  )
-
-  result
-}
-
-test "an append that has set the dump's time, but not yet its size, isn't refused" with scenarios {
-  before = samples_drawing([0])
-  after = samples_drawing([0, 9000])
-  operation = each(1..=last_operation)
-  on_test_machine(() => {
-    result = plan_while_written_in_two_steps(before, before, after, operation, 50ms)
-    expect result == modeled_plan(before) or result == modeled_plan(after)
-  })
-}
-
-test "a half-written dump isn't reported on, though it goes on to grow" with scenarios {
-  before = samples_drawing([9000, 0])
-  halfway = samples_drawing(each<List<u16>>([0], [0, 0]))
-  after = samples_drawing([0, 9000, 0])
-  operation = each(3..=8)
-  time = 1ms * each(1..=12)
-  on_test_machine(() => {
-    result = plan_while_written_in_two_steps(before, halfway, after, operation, time)
-    expect [modeled_plan(before), modeled_plan(after), refusal(2, dump_changed)].has(result)
   })
 }
