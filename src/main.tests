@@ -58,6 +58,47 @@ test "a dump is read from a file or from standard input" with scenarios {
   })
 }
 
+test "each load is rounded down, and a phase with no outlets has one too" with scenarios {
+  dump = dump_of(
+    [:l3, :l1, :l1, :l3],
+    [
+      Sample { outlets: [1200, 2000, 2001, 1300], totals: [4001, 700, 2500] },
+      Sample { outlets: [1300, 2000, 2002, 1300], totals: [4002, 701, 2600] },
+    ],
+  )
+  stdout = """
+    Phase     Load  Outlets
+    L1     4001 mA  2 3
+    L2      700 mA  none
+    L3     2550 mA  1 4
+
+    Imbalance: 136%
+    Accepted samples: 2
+
+    """
+  on_test_machine(() => {
+    expect run_command("-", input: dump) == CommandResult { stdout }
+  })
+}
+
+test "a dump may mix its line ends, and give its registers in any order" with scenarios {
+  dump = "# rack 7\r\n0100: 0003 0002 0001 # wiring\r0000:\t4d33 0003\n\n"
+    + "  sample # noon\r0301: 2710 2710\r\n0300: 2774\n0200: 2710 2710 2774"
+  stdout = """
+    Phase      Load  Outlets
+    L1     10000 mA  3
+    L2     10000 mA  2
+    L3     10100 mA  1
+
+    Imbalance: <1%
+    Accepted samples: 1
+
+    """
+  on_test_machine(() => {
+    expect run_command("-", input: dump) == CommandResult { stdout }
+  })
+}
+
 test "a comment doesn't hide the samples after it, where lines end with CR alone" with scenarios {
   capture = "# the second capture\n" + sample_lines([over_by_10, over_by_10])
   dump = dump_of(four_outlets, [over_by_10]) + capture.replace("\n", "\r")

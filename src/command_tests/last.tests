@@ -160,3 +160,10 @@ test "with no accepted sample, --last gives the same messages and exits with 1" 
     expect result.exit_code == 1 and result == run_command("-", input: dump)
   })
 }
+
+test "--last says when the dump has no samples" with scenarios {
+  on_test_machine(() => {
+    expect run_command("--last 5 -", input: dump_of([:l1, :l2, :l3], []))
+      == refusal(1, "the dump has no samples")
+  })
+}

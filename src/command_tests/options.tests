@@ -43,6 +43,37 @@ test "any other limit is refused" with scenarios {
 
 // Repeated options
 
+test "a repeated --tolerance takes its last value, beside a repeated --limit" with scenarios {
+  dump = dump_of(
+    [:l1, :l2, :l3, :l1],
+    [
+      Sample { outlets: [3010, 3000, 3000, 0], totals: [3000, 3000, 3000] },
+      Sample { outlets: [3000, 5000, 3011, 0], totals: [3000, 5000, 3000] },
+    ],
+  )
+  stdout = """
+    Phase     Load  Outlets
+    L1     3000 mA  1 4
+    L2     3000 mA  2
+    L3     3000 mA  3
+
+    Imbalance: 0%
+    Accepted samples: 1
+
+    L1: peak 3010 mA, headroom 2990 mA, idle outlets 4
+    L2: peak 3000 mA, headroom 3000 mA, idle outlets none
+    L3: peak 3000 mA, headroom 3000 mA, idle outlets none
+
+    """
+  on_test_machine(() => {
+    result = run_command("-t 500 --tolerance 10 --limit 2000 --limit 6000 -", input: dump)
+    expect result.exit_code == 0 and result.stdout == stdout
+    expect result.stderr.contains(
+      "sample 2 discarded: L3's outlets add up to 3011 mA, over its total of 3000 mA plus 10 mA\n"
+    )
+  })
+}
+
 test "a repeated --limit takes its last value" with scenarios {
   on_test_machine(() => {
     result = run_command("--limit 9000 --limit 60000 -", input: spare_dump)
@@ -69,6 +100,33 @@ test "a repeated --add loses no device, and can't get past twelve" with scenario
 
 // What --add refuses
 
+const thousands_comma = "--add: leave out a thousands comma, or give such devices separately,"
+  + " as in --add 50 --add 800 (see --help)"
+
+const malformed = "--add has to be 1 to 12 whole numbers from 1 to 65535,"
+  + " with only a comma between them (see --help)"
+
+const too_many = "--add: takes at most 12 devices in all (see --help)"
+
+test "each fault has its own message, and of several faults only one is reported" with scenarios {
+  seven = "1,1,1,1,1,1,1"
+  (options, message) = each<(Text, Str)>(
+    ("--limit 10000 --add 1500,0", malformed),
+    ("--limit 10000 --add {seven},{seven}", malformed),
+    ("--limit 10000 --add 500 --add 2,000", thousands_comma),
+    ("--limit 10000 --add {seven} --add {seven}", too_many),
+    ("--add 1500", "--add needs --limit (see --help)"),
+    ("--limit 0 --add 0", "--limit: has to be from 1 to 65535 (see --help)"),
+    ("--add 1,800 --add 0", malformed),
+    ("--add 1,800,x", thousands_comma),
+    ("--add {seven} --add {seven} --add 1,800", thousands_comma),
+    ("--add {seven} --add {seven}", too_many),
+  )
+  on_test_machine(() => {
+    expect run_command("{options} absent") == refusal(2, message)
+  })
+}
+
 test "devices need a limit" with scenarios { expect_wrong_option("--add 1500", "--limit") }
 
 test "a list has 1 to 12 numbers from 1 to 65535, with only a comma between them" with scenarios {
@@ -93,9 +151,6 @@ test "a list has 1 to 12 numbers from 1 to 65535, with only a comma between them
   )
   expect_wrong_option("--limit 10000 --add={list}", "--add")
 }
-
-const thousands_comma = "--add: leave out a thousands comma, or give such devices separately,"
-  + " as in --add 50 --add 800 (see --help)"
 
 test "a thousands comma doesn't make two small devices out of a large one" with scenarios {
   list = each("1,800", "1500,12,050,2000", "2,000")

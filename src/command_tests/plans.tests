@@ -186,6 +186,34 @@ test "twelve devices get the most even plan" with scenarios {
   })
 }
 
+test "the largest device fits beside a peak that's more than a register holds" with scenarios {
+  dump = dump_of(
+    [:l1, :l1, :l2, :l3],
+    [Sample { outlets: [40_000, 40_000, 0, 0], totals: [65_535, 0, 1] }],
+  )
+  stdout = """
+    Phase      Load  Outlets
+    L1     65535 mA  1 2
+    L2         0 mA  3
+    L3         1 mA  4
+
+    Imbalance: 299%
+    Accepted samples: 1
+
+    L1: peak 80000 mA, over by 14465 mA, idle outlets none
+    L2: peak 0 mA, headroom 65535 mA, idle outlets 3
+    L3: peak 1 mA, headroom 65534 mA, idle outlets 4
+
+    Plug 65535 mA into outlet 3 on L2
+    Imbalance after: 149%
+
+    """
+  on_test_machine(() => {
+    expect run_command("--tolerance 20000 --limit 65535 --add 65535 -", input: dump)
+      == CommandResult { stdout }
+  })
+}
+
 test "a discarded sample changes no peak, idle outlet or plan" with scenarios {
   // It would raise every peak, and leave no outlet idle.
   discarded = sample_lines([Sample { outlets: [1, 1, 1, 1, 1, 1], totals: [65_535, 65_535, 0] }])

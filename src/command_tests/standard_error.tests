@@ -104,6 +104,25 @@ test "there's no warning if no sample is discarded, or if all are" with scenario
   })
 }
 
+test "with a limit, a dump whose samples are all discarded still exits with 1" with scenarios {
+  dump = dump_of(
+    [:l1, :l2, :l3],
+    [
+      Sample { outlets: [1000, 1001, 1002], totals: [1000, 1000, 1000] },
+      Sample { outlets: [1000, 1000, 900], totals: [1000, 1000, 0] },
+    ],
+  )
+  stderr = """
+    phase-readout: sample 1 discarded: L2's outlets add up to 1001 mA, over its total of 1000 mA plus 0 mA
+    phase-readout: sample 2 discarded: L3's outlets add up to 900 mA, over its total of 0 mA plus 0 mA
+    phase-readout: every sample was discarded
+
+    """
+  on_test_machine(() => {
+    expect run_command("--limit 10000 -", input: dump) == CommandResult { exit_code: 1, stderr }
+  })
+}
+
 test "if the discards can't be written, there's no report" with scenarios {
   on_test_machine(() => {
     Stderr.write.answer_next(:failed(:full))
