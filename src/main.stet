@@ -4,44 +4,14 @@ import cli
 import io
 import system
 import unix
-import ./capacity { Milliamps }
 import ./chip { Chip, DamagedDump }
 import ./dump_file { DumpChanged }
-import ./equipment { Equipment, max_devices }
+import ./options { Options }
 import ./report { Report }
 import ./sampling {
   Discard, Outcome, are_discards_of, is_latest_acceptable, samples_given, samples_to_use,
 }
 import ./strip { Phase, Tolerance, is_acceptable }
-import ./window { SampleCount }
-
-// The lists of a repeated --add are joined, since keeping only the last would lose devices.
-type Additions = List<Equipment>
-  where it.all(list => list is :listed(_)),
-    "leave out a thousands comma, or give such devices separately, as in --add 50 --add 800",
-    it.flat_map(list => list.devices()).size <= max_devices, "takes at most 12 devices in all"
-
-// Shows how evenly a power strip's three phases are loaded, and where new equipment can go.
-data Options {
-  dump: cli.FileOrDash,      // the metering chip's register dump, or - for standard input
-  tolerance: Tolerance = 0,  // how far a phase's outlets may exceed its total
-  // base the report on only the latest COUNT accepted samples, from 1 to 1000000
-  latest: SampleCount?,
-  // the most that any one phase may carry, from 1 to 65535. Shows peaks, headroom and idle outlets
-  limit: Milliamps?,
-  // the milliamps of 1 to 12 new devices, as in 1500,800,800. Says where they go, and needs --limit
-  add: Additions,
-} where add.is_empty() or limit is not none, "--add needs --limit"
-
-Options is cli.Cli {
-  dump as "DUMP",
-  tolerance as "-t --tolerance MILLIAMPS",
-  latest as "--last COUNT",
-  limit as "--limit MILLIAMPS",
-  add as "--add LIST"
-}
-
-fn Options.devices(self) -> List<Milliamps> { @add.flat_map(list => list.devices()) }
 
 fn read_chip(options: Options) -> Outcome {
   // The driver gets all of the dump that the user named, and nothing else.
@@ -54,7 +24,7 @@ fn read_chip(options: Options) -> Outcome {
   claim fails == (dump_file.read failed _ or Chip.open failed _ or Chip.next_sample failed _)
 
   var chip = Chip.open(dump_file.read(options.dump.path()))
-  sampling.take_all(edit chip, options.tolerance, options.latest)
+  sampling.take_all(edit chip, options.tolerance, options.last_count)
 }
 
 fn explain(discard: Discard, tolerance: Tolerance) -> Text {
@@ -121,14 +91,14 @@ fn main() -> u8 {
   // Besides the discards and the warning, standard error gets one message, and only if there's no
   // report.
   claim never uses Log except [print_discards, print_warning, io.report, cli.report]
-  claim if cli.read<Options> returned _ {
+  claim if Options.read returned _ {
     io.report.calls.size == if result == 0 or result == 4 { 0 } else { 1 }
   }
 
   // The chip is read once, with the user's options.
   claim read_chip.calls.size <= 1
   claim before read_chip(passed) {
-    last cli.read<Options> returned options and identical(passed, options)
+    last Options.read returned options and identical(passed, options)
   }
 
   // A damaged dump never gives a report.
@@ -137,15 +107,15 @@ fn main() -> u8 {
   // The report is of the samples that are acceptable under the tolerance that the user gave, or
   // of as many of the latest as the user asked for. It's for the user's limit and devices.
   claim before io.write_stdout(printed) {
-    any cli.read<Options>(_, _, _, _, _) returned options {
+    any Options.read() returned options {
       any Report.of(tally, limit, devices) returned some(report) {
         printed == report.to_text().bytes
           and limit == options.limit
-          and devices == options.devices()
+          and devices == options.devices
           and last Chip.wiring returned wiring
           and tally.wiring == wiring
           and tally.accepted
-            == samples_to_use(samples_given(), wiring, options.tolerance, options.latest)
+            == samples_to_use(samples_given(), wiring, options.tolerance, options.last_count)
       }
     }
   }
@@ -153,7 +123,7 @@ fn main() -> u8 {
   // The discards are explained exactly when the dump is sound, and by the same tolerance.
   claim print_discards.calls.size == if is_read_to_end() { 1 } else { 0 }
   claim before print_discards(discards, tolerance) {
-    last cli.read<Options> returned options
+    last Options.read returned options
       and tolerance == options.tolerance
       and last Chip.wiring returned wiring
       and are_discards_of(discards, samples_given(), wiring, tolerance)
@@ -161,7 +131,7 @@ fn main() -> u8 {
 
   // With a limit, no report leaves out a discarded sample unless the warning came first.
   claim before io.write_stdout(_) {
-    last cli.read<Options> returned options
+    last Options.read returned options
       and last Chip.wiring returned wiring
       and (print_warning returned _) == needs_warning(options, wiring)
   }
@@ -170,7 +140,7 @@ fn main() -> u8 {
   claim print_warning.calls.size <= 1
   claim before print_warning(outcome) {
     print_discards returned _
-      and last cli.read<Options> returned options
+      and last Options.read returned options
       and last Chip.wiring returned wiring
       and needs_warning(options, wiring)
       and outcome.sample_count == samples_given().size
@@ -184,7 +154,7 @@ fn main() -> u8 {
   }
 
   // A sound dump with an acceptable sample always gives a report, and one without exits with 1.
-  claim every cli.read<Options>(_, _, _, _, _) returned options {
+  claim every Options.read() returned options {
     every Chip.wiring(_) returned wiring {
       if is_read_to_end() {
         if samples_given().any(sample => is_acceptable(sample, wiring, options.tolerance)) {
@@ -197,7 +167,7 @@ fn main() -> u8 {
   }
 
   // Once the options are read, the exit code says what happened.
-  claim after cli.read<Options>(_, _, _, _, _) returned _ {
+  claim after Options.read() returned _ {
     (result == 0 or result == 4) == (io.write_stdout returned _)
       and (result == 2) == (read_chip failed _)
       and (result == 3) == (io.write_stdout failed _ or (result != 1 and print_message failed _))
@@ -209,7 +179,7 @@ fn main() -> u8 {
     if result == 0 or result == 4 { (result == 4) == (report.plan is some(:no_room)) }
   }
 
-  options = cli.read<Options>("phase-readout") catch e { return cli.report(e) }
+  options = Options.read() catch e { return cli.report(e) }
   outcome = read_chip(options) catch e {
     return match e {
       io.Error(error) => io.report(2, "phase-readout: {error}")
@@ -223,7 +193,7 @@ fn main() -> u8 {
   prove outcome.tally.accepted.is_empty() == not samples_given()
     .any(sample => is_acceptable(sample, outcome.tally.wiring, options.tolerance))
 
-  report = Report.of(outcome.tally, options.limit, options.devices()) else {
+  report = Report.of(outcome.tally, options.limit, options.devices) else {
     // There's no report either way, so a lost message leaves the exit code at 1.
     print_discards(outcome.discards, options.tolerance) catch MessageLost(_) {}
     if outcome.discards.is_empty() {
