@@ -78,7 +78,7 @@ spec fn is_read_to_end() -> Bool {
 
 // Whether there's a limit, and some samples are acceptable and some aren't.
 spec fn needs_warning(options: Options, wiring: [Phase]) -> Bool {
-  options.limit is not none
+  options.limit_request is not none
     and samples_given().any(sample => is_acceptable(sample, wiring, options.tolerance))
     and samples_given().any(sample => not is_acceptable(sample, wiring, options.tolerance))
 }
@@ -108,10 +108,9 @@ fn main() -> u8 {
   // of as many of the latest as the user asked for. It's for the user's limit and devices.
   claim before io.write_stdout(printed) {
     any Options.read() returned options {
-      any Report.of(tally, limit, devices) returned some(report) {
+      any Report.of(tally, request) returned some(report) {
         printed == report.to_text().bytes
-          and limit == options.limit
-          and devices == options.devices
+          and request == options.limit_request
           and last Chip.wiring returned wiring
           and tally.wiring == wiring
           and tally.accepted
@@ -175,8 +174,10 @@ fn main() -> u8 {
   }
 
   // A report that's written gives 4 exactly when it says that there's no room.
-  claim after Report.of(_, _, _) returned some(report) {
-    if result == 0 or result == 4 { (result == 4) == (report.plan is some(:no_room)) }
+  claim after Report.of(_, _) returned some(report) {
+    if result == 0 or result == 4 {
+      (result == 4) == (report.limit_results?.plan is some(:no_room))
+    }
   }
 
   options = Options.read() catch e { return cli.report(e) }
@@ -193,7 +194,7 @@ fn main() -> u8 {
   prove outcome.tally.accepted.is_empty() == not samples_given()
     .any(sample => is_acceptable(sample, outcome.tally.wiring, options.tolerance))
 
-  report = Report.of(outcome.tally, options.limit, options.devices) else {
+  report = Report.of(outcome.tally, options.limit_request) else {
     // There's no report either way, so a lost message leaves the exit code at 1.
     print_discards(outcome.discards, options.tolerance) catch MessageLost(_) {}
     if outcome.discards.is_empty() {
@@ -205,7 +206,9 @@ fn main() -> u8 {
 
   {
     print_discards(outcome.discards, options.tolerance)
-    if options.limit is not none and not outcome.discards.is_empty() { print_warning(outcome) }
+    if options.limit_request is not none and not outcome.discards.is_empty() {
+      print_warning(outcome)
+    }
   } catch e {
     return io.report(3, "phase-readout: a message was lost, so there's no report: {e.reason}")
   }
@@ -214,5 +217,5 @@ fn main() -> u8 {
     return io.report(3, "phase-readout: the report was lost: {e}")
   }
 
-  if report.plan is some(:no_room) { 4 } else { 0 }
+  if report.says_no_room() { 4 } else { 0 }
 }

@@ -3,6 +3,7 @@
 import cli
 import ./capacity { Milliamps }
 import ./devices
+import ./limit { LimitRequest }
 import ./strip { Tolerance }
 import ./window { SampleCount }
 
@@ -31,8 +32,7 @@ pub data Options {
   dump: cli.FileOrDash,
   tolerance: Tolerance,
   last_count: SampleCount?,
-  limit: Milliamps?,
-  devices: List<Milliamps>,
+  limit_request: LimitRequest?,
 }
 
 // For --help, this prints the help and ends the program.
@@ -47,15 +47,23 @@ pub fn Options.read() -> Options {
       and identical(result.dump, given.dump)
       and result.tolerance == given.tolerance
       and result.last_count == given.last_count
-      and result.limit == given.limit
-      and last devices.parse returned parsed
-      and result.devices == parsed
+      and last devices.parse returned added
+      and if result.limit_request is some(request) {
+        request.limit == given.limit and request.devices == added
+      } else {
+        given.limit is none and given.add.is_empty()
+      }
   }
 
-  Arguments { dump, tolerance, last_count, limit, add } = cli.read<Arguments>("phase-readout")
-  added = devices.parse(add, has_limit: limit is not none) catch refusal {
+  given = cli.read<Arguments>("phase-readout")
+  added = devices.parse(given.add, has_limit: given.limit is not none) catch refusal {
     fail cli.invalid("phase-readout", devices.message(refusal))
   }
 
-  Options { dump, tolerance, last_count, limit, devices: added }
+  Options {
+    dump: given.dump,
+    tolerance: given.tolerance,
+    last_count: given.last_count,
+    limit_request: given.limit.map(limit => LimitRequest { limit, devices: added }),
+  }
 }

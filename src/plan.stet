@@ -52,15 +52,16 @@ fn placements_on(phases: [Phase], problem: Problem) -> List<Placement> {
   })
 }
 
-pub fn Plan.of(devices: [Milliamps], loads: [u16; 3], tally: Tally, limit: Milliamps) -> Plan {
-  require tally.loads() == loads
-  claim if result is :plug(placements, _) { is_safe(placements, devices, tally, limit) }
+// The tally and the limit are those that the problem was made from. Only the claims need them.
+pub fn Plan.of(problem: Problem, tally: ProofOnly<Tally>, limit: ProofOnly<Milliamps>) -> Plan {
+  proved require tally.loads() == problem.loads and has_capacities_of(problem, tally, limit)
+  claim if result is :plug(placements, _) { is_safe(placements, problem.devices, tally, limit) }
 
   // In no accepted sample would the new devices have taken a phase over the limit, or shared an
   // outlet with something that was running.
   claim if result is :plug(placements, _) {
     every placement in placements, sample in tally.accepted {
-      added = added_to(placement.phase, phases_of(placements), devices)
+      added = added_to(placement.phase, phases_of(placements), problem.devices)
       sample.totals[Int(placement.phase)] + added <= limit
         and drawn_on(placement.phase, tally.wiring, sample.outlets) + added <= limit
         and sample.outlets.get(placement.outlet - 1) == 0
@@ -70,22 +71,22 @@ pub fn Plan.of(devices: [Milliamps], loads: [u16; 3], tally: Tally, limit: Milli
   claim if result is :plug(placements, imbalance) {
     any after: [u16; 3] {
       imbalance == Imbalance.of(after) and every phase: Phase {
-        after[Int(phase)] == load_after(phase, phases_of(placements), devices, loads)
+        after[Int(phase)]
+          == load_after(phase, phases_of(placements), problem.devices, problem.loads)
       }
     }
   }
 
   // There's a plan if any is safe, and no safe one is more even or wins the tie.
   claim every other: List<Placement> {
-    if is_safe(other, devices, tally, limit) {
+    if is_safe(other, problem.devices, tally, limit) {
       result is :plug(placements, _)
-        and is_preferred(phases_of(placements), phases_of(other), devices, loads)
+        and is_preferred(phases_of(placements), phases_of(other), problem.devices, problem.loads)
     }
   }
 
-  problem = Problem { devices, loads, capacities: capacity.of_each_phase(tally, limit) }
   prove every other: List<Placement> {
-    if is_safe(other, devices, tally, limit) { is_fitting(phases_of(other), problem) }
+    if is_safe(other, problem.devices, tally, limit) { is_fitting(phases_of(other), problem) }
   } by {
     safe_plans_fit(other, problem, tally, limit)
   }

@@ -3,7 +3,9 @@ import ./strip { Sample, Wiring }
 fn plan_for(devices: [Milliamps], wiring: Wiring, sample: Sample, limit: Milliamps) -> Plan {
   var tally = Tally(wiring, 65_535)
   _ = tally.add(sample)
-  Plan.of(devices, tally.loads() else panic("the sample was discarded"), tally, limit)
+  loads = tally.loads() else panic("the sample was discarded")
+  problem = Problem { devices, loads, capacities: capacity.of_each_phase(tally, limit) }
+  Plan.of(problem, proof_only(tally), proof_only(limit))
 }
 
 test "a phase's devices take its idle outlets in ascending order" {

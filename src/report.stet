@@ -1,8 +1,9 @@
 // What the technician reads. It's made from a Tally alone, so no discarded sample can reach it.
 
 import unicode
-import ./capacity { Capacity, Milliamps }
+import ./capacity { Capacity }
 import ./imbalance { Imbalance }
+import ./limit { LimitRequest, LimitResults }
 import ./plan { Placement, Plan }
 import ./strip { Phase }
 import ./tally { Tally }
@@ -13,8 +14,7 @@ pub type Report {
   outlets: [List<Int>; 3],
   imbalance: Imbalance,
   sample_count: Int,
-  capacities: [Capacity; 3]?,  // none unless there's a limit
-  pub readonly plan: Plan?,    // none unless there are new devices too
+  pub readonly limit_results: LimitResults?,
 }
 
 spec fn times_wired(number: Int, phase: Phase, wiring: [Phase]) -> Int {
@@ -36,7 +36,7 @@ fn outlets_on(phase: Phase, wiring: [Phase]) -> List<Int> {
 }
 
 // Returns none if no sample was accepted.
-pub fn Report.of(tally: Tally, limit: Milliamps? = none, devices: [Milliamps] = []) -> Report? {
+pub fn Report.of(tally: Tally, request: LimitRequest? = none) -> Report? {
   claim (result is none) == tally.accepted.is_empty()
   claim if result is some(report) {
     report.loads == tally.loads()
@@ -53,18 +53,10 @@ pub fn Report.of(tally: Tally, limit: Milliamps? = none, devices: [Milliamps] = 
   }
 
   claim if result is some(report) {
-    if limit is some(most) {
-      report.capacities == capacity.of_each_phase(tally, most)
+    if request is some(asked) {
+      report.limit_results == LimitResults.of(asked, report.loads, tally)
     } else {
-      report.capacities is none
-    }
-  }
-
-  claim if result is some(report) {
-    if limit is some(most) and not devices.is_empty() {
-      report.plan == Plan.of(devices, report.loads, tally, most)
-    } else {
-      report.plan is none
+      report.limit_results is none
     }
   }
 
@@ -74,15 +66,13 @@ pub fn Report.of(tally: Tally, limit: Milliamps? = none, devices: [Milliamps] = 
     outlets_on(:l2, tally.wiring),
     outlets_on(:l3, tally.wiring),
   ]
-  capacities = limit.map(most => capacity.of_each_phase(tally, most))
-  plan: Plan? = if limit is some(most) and not devices.is_empty() {
-    Plan.of(devices, loads, tally, most)
-  } else {
-    none
-  }
-
   imbalance = Imbalance.of(loads)
-  Report { loads, outlets, imbalance, sample_count: tally.count, capacities, plan }
+  limit_results = request.map(asked => LimitResults.of(asked, loads, tally))
+  Report { loads, outlets, imbalance, sample_count: tally.count, limit_results }
+}
+
+pub fn Report.says_no_room(self) -> Bool {
+  @limit_results is some(results) and results.plan is some(:no_room)
 }
 
 fn outlet_list(numbers: [Int]) -> Text {
@@ -114,35 +104,37 @@ fn capacity_line(phase: Phase, room: Capacity) -> Text {
     + " idle outlets {outlet_list(room.idle_outlets)}\n"
 }
 
-fn Report.capacity_section(self) -> Text {
-  claim if @capacities is some(rooms) {
-    result
-      == "\n"
-        + capacity_line(:l1, rooms[0])
-        + capacity_line(:l2, rooms[1])
-        + capacity_line(:l3, rooms[2])
-  } else {
-    result == ""
-  }
-
-  capacities = @capacities else return ""
-  "\n" + Phase.all.map(phase => capacity_line(phase, capacities[Int(phase)])).join("")
-}
-
 fn placement_line(placement: Placement) -> Text {
   "Plug {placement.milliamps} mA into outlet {placement.outlet} on {placement.phase.label}\n"
 }
 
-fn Report.plan_section(self) -> Text {
-  claim (result == "") == (@plan is none)
-  claim (result == "\nNo room for this equipment\n") == (@plan is some(:no_room))
+fn plan_section(plan: Plan?) -> Text {
+  claim (result == "") == (plan is none)
+  claim (result == "\nNo room for this equipment\n") == (plan is some(:no_room))
 
-  plan = @plan else return ""
   match plan {
-    :no_room => "\nNo room for this equipment\n"
-    :plug(placements, imbalance) =>
+    none => ""
+    some(:no_room) => "\nNo room for this equipment\n"
+    some(:plug(placements, imbalance)) =>
       "\n{placements.map(placement_line).join("")}Imbalance after: {imbalance}\n"
   }
+}
+
+fn Report.limit_section(self) -> Text {
+  claim if @limit_results is some(results) {
+    result
+      == "\n"
+        + capacity_line(:l1, results.capacities[0])
+        + capacity_line(:l2, results.capacities[1])
+        + capacity_line(:l3, results.capacities[2])
+        + plan_section(results.plan)
+  } else {
+    result == ""
+  }
+
+  results = @limit_results else return ""
+  lines = Phase.all.map(phase => capacity_line(phase, results.capacities[Int(phase)]))
+  "\n" + lines.join("") + plan_section(results.plan)
 }
 
 pub fn Report.to_text(self) -> Text {
@@ -153,13 +145,11 @@ pub fn Report.to_text(self) -> Text {
       and rows[3] == @row(:l3)
       and result
         == "{table}\nImbalance: {@imbalance}\nAccepted samples: {@sample_count}\n"
-          + @capacity_section()
-          + @plan_section()
+          + @limit_section()
   }
 
   rows: List<List<Text>> = [["Phase", "Load", "Outlets"], @row(:l1), @row(:l2), @row(:l3)]
   unicode.format_table(rows, [:left, :right])
     + "\nImbalance: {@imbalance}\nAccepted samples: {@sample_count}\n"
-    + @capacity_section()
-    + @plan_section()
+    + @limit_section()
 }
