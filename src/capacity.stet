@@ -9,9 +9,9 @@ pub type Milliamps = Int where 1 <= it <= 65_535, "has to be from 1 to 65535"
 // The headroom is negative if the phase is over the limit.
 pub data Capacity { peak: Int, headroom: Int, idle_outlets: List<Int> }
 
-// Whether the capacity is that of this phase, in the tally's accepted samples.
+// Whether the capacity is that of this phase, in the samples that the tally has used.
 pub spec fn is_capacity_of(capacity: Capacity, phase: Phase, tally: Tally, limit: Int) -> Bool {
-  capacity.peak == peak_of(phase, tally.accepted, tally.wiring)
+  capacity.peak == peak_of(phase, tally.used, tally.wiring)
     and capacity.headroom == limit - capacity.peak
     and is_ascending(capacity.idle_outlets)
     and every number: Int {

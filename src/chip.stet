@@ -13,7 +13,7 @@ pub port Driver {
   Chip.wiring(self) readonly -> Wiring
 
   // Returns none after the last sample. A broken guarded claim ends the program, so this one only
-  // rules out a fault in the driver. A sample that's over the tolerance is for Tally to discard.
+  // rules out a fault in the driver. A sample that's over the tolerance is for take_all to discard.
   Chip.next_sample(edit self, outlet_count: Size) -> Sample? fails DamagedDump
     guarded claim if succeeds and result is some(sample) { sample.outlets.size == outlet_count }
 }

@@ -60,14 +60,14 @@ fn print_discards(discards: [Discard], tolerance: Tolerance) {
   for discard in discards { print_message(explain(discard, tolerance)) }
 }
 
-fn print_warning(outcome: Outcome) {
+fn print_warning(outcome: Outcome, latest_accepted_number: Int) {
   claim never uses Log except [print_message]
   claim print_message.calls.size == 1 and fails == (print_message failed _)
 
   print_message(
-    "phase-readout: warning: discarded {outcome.discards.size} of {outcome.sample_count} samples,"
+    "phase-readout: warning: discarded {outcome.discards.size} of {outcome.dump_sample_count} samples,"
       + " so a peak may be higher and an idle outlet in use;"
-      + " the latest accepted is sample {outcome.latest_accepted}"
+      + " the latest accepted is sample {latest_accepted_number}"
   )
 }
 
@@ -113,7 +113,7 @@ fn main() -> u8 {
           and request == options.limit_request
           and last Chip.wiring returned wiring
           and tally.wiring == wiring
-          and tally.accepted
+          and tally.used
             == samples_to_use(samples_given(), wiring, options.tolerance, options.last_count)
       }
     }
@@ -137,14 +137,14 @@ fn main() -> u8 {
 
   // The warning comes once, after the discards, and its numbers are of the whole dump.
   claim print_warning.calls.size <= 1
-  claim before print_warning(outcome) {
+  claim before print_warning(outcome, latest_accepted_number) {
     print_discards returned _
       and last Options.read returned options
       and last Chip.wiring returned wiring
       and needs_warning(options, wiring)
-      and outcome.sample_count == samples_given().size
+      and outcome.dump_sample_count == samples_given().size
       and are_discards_of(outcome.discards, samples_given(), wiring, options.tolerance)
-      and is_latest_acceptable(outcome.latest_accepted, samples_given(), wiring, options.tolerance)
+      and is_latest_acceptable(latest_accepted_number, samples_given(), wiring, options.tolerance)
   }
 
   // No report comes before the discards, or after a line that was lost from standard error.
@@ -191,7 +191,7 @@ fn main() -> u8 {
   }
 
   prove every Chip.wiring(_) returned wiring { wiring == outcome.tally.wiring }
-  prove outcome.tally.accepted.is_empty() == not samples_given()
+  prove outcome.tally.used.is_empty() == not samples_given()
     .any(sample => is_acceptable(sample, outcome.tally.wiring, options.tolerance))
 
   report = Report.of(outcome.tally, options.limit_request) else {
@@ -206,8 +206,10 @@ fn main() -> u8 {
 
   {
     print_discards(outcome.discards, options.tolerance)
-    if options.limit_request is not none and not outcome.discards.is_empty() {
-      print_warning(outcome)
+    if options.limit_request is not none
+        and not outcome.discards.is_empty()
+        and outcome.latest_accepted_number is some(number) {
+      print_warning(outcome, number)
     }
   } catch e {
     return io.report(3, "phase-readout: a message was lost, so there's no report: {e.reason}")

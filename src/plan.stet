@@ -23,7 +23,7 @@ spec fn is_safe(placements: [Placement], devices: [Milliamps], tally: Tally, lim
     and placements.all_distinct(placement => placement.outlet)
     and every placement in placements {
       is_idle_on(placement.phase, placement.outlet, tally)
-        and peak_of(placement.phase, tally.accepted, tally.wiring)
+        and peak_of(placement.phase, tally.used, tally.wiring)
             + added_to(placement.phase, phases_of(placements), devices)
           <= limit
     }
@@ -57,10 +57,10 @@ pub fn Plan.of(problem: Problem, tally: ProofOnly<Tally>, limit: ProofOnly<Milli
   proved require tally.loads() == problem.loads and has_capacities_of(problem, tally, limit)
   claim if result is :plug(placements, _) { is_safe(placements, problem.devices, tally, limit) }
 
-  // In no accepted sample would the new devices have taken a phase over the limit, or shared an
+  // In no sample that's used would the new devices have taken a phase over the limit, or shared an
   // outlet with something that was running.
   claim if result is :plug(placements, _) {
-    every placement in placements, sample in tally.accepted {
+    every placement in placements, sample in tally.used {
       added = added_to(placement.phase, phases_of(placements), problem.devices)
       sample.totals[Int(placement.phase)] + added <= limit
         and drawn_on(placement.phase, tally.wiring, sample.outlets) + added <= limit

@@ -2,8 +2,8 @@ import ./strip { Sample, Wiring }
 
 fn plan_for(devices: [Milliamps], wiring: Wiring, sample: Sample, limit: Milliamps) -> Plan {
   var tally = Tally(wiring, 65_535)
-  _ = tally.add(sample)
-  loads = tally.loads() else panic("the sample was discarded")
+  tally.add(sample)
+  loads = tally.loads() else panic("the tally has a sample")
   problem = Problem { devices, loads, capacities: capacity.of_each_phase(tally, limit) }
   Plan.of(problem, proof_only(tally), proof_only(limit))
 }

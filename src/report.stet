@@ -13,7 +13,7 @@ pub type Report {
   loads: [u16; 3],
   outlets: [List<Int>; 3],
   imbalance: Imbalance,
-  sample_count: Int,
+  used_count: Int,
   pub readonly limit_results: LimitResults?,
 }
 
@@ -35,13 +35,13 @@ fn outlets_on(phase: Phase, wiring: [Phase]) -> List<Int> {
   numbers
 }
 
-// Returns none if no sample was accepted.
+// Returns none if the tally has no samples.
 pub fn Report.of(tally: Tally, request: LimitRequest? = none) -> Report? {
-  claim (result is none) == tally.accepted.is_empty()
+  claim (result is none) == tally.used.is_empty()
   claim if result is some(report) {
     report.loads == tally.loads()
       and report.imbalance == Imbalance.of(report.loads)
-      and report.sample_count == tally.accepted.size
+      and report.used_count == tally.used.size
   }
 
   // Each outlet is listed once under its own phase, and under no other. Nothing else is listed.
@@ -68,7 +68,7 @@ pub fn Report.of(tally: Tally, request: LimitRequest? = none) -> Report? {
   ]
   imbalance = Imbalance.of(loads)
   limit_results = request.map(asked => LimitResults.of(asked, loads, tally))
-  Report { loads, outlets, imbalance, sample_count: tally.count, limit_results }
+  Report { loads, outlets, imbalance, used_count: tally.count, limit_results }
 }
 
 pub fn Report.says_no_room(self) -> Bool {
@@ -144,12 +144,11 @@ pub fn Report.to_text(self) -> Text {
       and rows[2] == @row(:l2)
       and rows[3] == @row(:l3)
       and result
-        == "{table}\nImbalance: {@imbalance}\nAccepted samples: {@sample_count}\n"
-          + @limit_section()
+        == "{table}\nImbalance: {@imbalance}\nAccepted samples: {@used_count}\n" + @limit_section()
   }
 
   rows: List<List<Text>> = [["Phase", "Load", "Outlets"], @row(:l1), @row(:l2), @row(:l3)]
   unicode.format_table(rows, [:left, :right])
-    + "\nImbalance: {@imbalance}\nAccepted samples: {@sample_count}\n"
+    + "\nImbalance: {@imbalance}\nAccepted samples: {@used_count}\n"
     + @limit_section()
 }

@@ -2,8 +2,8 @@ import ./strip { Sample, Wiring }
 
 fn text_for(wiring: Wiring, totals: [u16; 3]) -> Text {
   var tally = Tally(wiring, 0)
-  _ = tally.add(Sample { outlets: List.filled(wiring.size, u16(0)), totals })
-  (Report.of(tally) else panic("idle outlets are always acceptable")).to_text()
+  tally.add(Sample { outlets: List.filled(wiring.size, u16(0)), totals })
+  (Report.of(tally) else panic("the tally has a sample")).to_text()
 }
 
 test "the report has each phase's load and outlets, and the imbalance" {

@@ -1,4 +1,4 @@
-// Takes every sample from a chip.
+// Takes every sample from a chip, and accepts or discards it.
 
 import ./chip { Chip }
 import ./strip { Excess, Phase, Sample, Tolerance, is_acceptable, is_first_excess }
@@ -8,8 +8,13 @@ import ./window { SampleCount, Window }
 // A sample that was left out. Samples are numbered from 1.
 pub data Discard { number: Int, excess: Excess }
 
-// The last two are of the whole dump. `latest_accepted` is a sample's number, or 0 if there's none.
-pub data Outcome { tally: Tally, discards: List<Discard>, sample_count: Int, latest_accepted: Int }
+// The tally has only the samples that are used. The other fields are of the whole dump.
+pub data Outcome {
+  tally: Tally,
+  discards: List<Discard>,
+  dump_sample_count: Int,
+  latest_accepted_number: Int?,
+}
 
 spec fn listed(answer: Sample??) -> [Sample] {
   if answer is some(some(sample)) { [sample] } else { [] }
@@ -25,12 +30,12 @@ pub spec fn samples_to_use(
   samples: [Sample],
   wiring: [Phase],
   tolerance: Int,
-  latest: SampleCount?,
+  last_count: SampleCount?,
 ) -> [Sample] {
   claim result.is_empty() == not samples.any(sample => is_acceptable(sample, wiring, tolerance))
 
   acceptable = samples.filter(sample => is_acceptable(sample, wiring, tolerance))
-  if latest is some(count) { acceptable.last_items(count) } else { acceptable }
+  if last_count is some(count) { acceptable.last_items(count) } else { acceptable }
 }
 
 // Once there are enough later samples, it doesn't matter what came before them.
@@ -53,15 +58,17 @@ pub proof fn a_discard_changes_nothing(
   later: [Sample],
   wiring: [Phase],
   tolerance: Int,
-  latest: SampleCount?,
+  last_count: SampleCount?,
 ) {
   require not is_acceptable(discarded, wiring, tolerance)
-  claim samples_to_use(earlier + [discarded] + later, wiring, tolerance, latest)
-    == samples_to_use(earlier + later, wiring, tolerance, latest)
+  claim samples_to_use(earlier + [discarded] + later, wiring, tolerance, last_count)
+    == samples_to_use(earlier + later, wiring, tolerance, last_count)
 }
 
 // The numbers of the samples that aren't acceptable, in order.
 spec fn unacceptable_numbers(samples: [Sample], wiring: [Phase], tolerance: Int) -> [Int] {
+  claim result.size == samples.count(sample => not is_acceptable(sample, wiring, tolerance))
+
   newest = samples.last() else return []
   earlier = unacceptable_numbers(samples[..samples.size - 1], wiring, tolerance)
   if is_acceptable(newest, wiring, tolerance) { earlier } else { earlier + [samples.size] }
@@ -82,53 +89,42 @@ pub spec fn are_discards_of(
     }
 }
 
-// Whether the sample with this number is acceptable, and no later one is. 0 says that none is.
+// Whether the sample with this number is acceptable, and no later one is. With no number, none is.
 pub spec fn is_latest_acceptable(
-  number: Int,
+  number: Int?,
   samples: [Sample],
   wiring: [Phase],
   tolerance: Int,
 ) -> Bool {
-  0 <= number <= samples.size
-    and (number == 0 or is_acceptable(samples[number - 1], wiring, tolerance))
-    and every later in number..samples.size { not is_acceptable(samples[later], wiring, tolerance) }
+  found = number else return samples.all(sample => not is_acceptable(sample, wiring, tolerance))
+  1 <= found <= samples.size
+    and is_acceptable(samples[found - 1], wiring, tolerance)
+    and every later in found..samples.size { not is_acceptable(samples[later], wiring, tolerance) }
 }
 
-// A discarded sample stays out of the window, where it would push out an accepted one.
-fn hold_if_acceptable(edit window: Window, take sample: Sample, tally: Tally) -> Excess? {
-  if sample.first_excess(tally.wiring, tally.tolerance) is some(excess) { return excess }
-  window.push(sample)
-  none
-}
-
-pub fn take_all(edit chip: Chip, tolerance: Tolerance, latest: SampleCount?) -> Outcome {
+pub fn take_all(edit chip: Chip, tolerance: Tolerance, last_count: SampleCount?) -> Outcome {
   // Damage anywhere in the dump fails the reading, and nothing else does.
   claim fails == (Chip.next_sample failed _)
 
   // The tally has exactly the samples to use, and the driver has no more to give.
   claim if succeeds {
-    result.tally.accepted == samples_to_use(samples_given(), result.tally.wiring, tolerance, latest)
+    result.tally.used == samples_to_use(samples_given(), result.tally.wiring, tolerance, last_count)
   }
 
   claim if succeeds {
     are_discards_of(result.discards, samples_given(), result.tally.wiring, tolerance)
   }
 
-  claim if succeeds {
-    result.discards.is_empty() == not samples_given()
-      .any(sample => not is_acceptable(sample, result.tally.wiring, tolerance))
-  }
-
   // No sample is counted twice, or dropped without a word unless there are enough later ones.
   claim if succeeds {
-    kept = samples_given().size - result.discards.size
-    result.tally.count == if latest is some(count) { min(kept, count) } else { kept }
+    accepted = samples_given().size - result.discards.size
+    result.tally.count == if last_count is some(count) { min(accepted, count) } else { accepted }
   }
 
   claim if succeeds {
-    result.sample_count == samples_given().size
+    result.dump_sample_count == samples_given().size
       and is_latest_acceptable(
-        result.latest_accepted,
+        result.latest_accepted_number,
         samples_given(),
         result.tally.wiring,
         tolerance,
@@ -141,41 +137,38 @@ pub fn take_all(edit chip: Chip, tolerance: Tolerance, latest: SampleCount?) -> 
   }
 
   var tally = Tally(chip.wiring(), tolerance), discards = List<Discard>()
-  var window = latest.map(count => Window(count)), number = 0, latest_accepted = 0
+  var window = last_count.map(count => Window(count))
+  var number = 0, latest_accepted_number: Int? = none
   while chip.next_sample(tally.wiring.size) is some(sample) {
     invariant number == samples_given().size
     invariant are_discards_of(discards, samples_given(), tally.wiring, tolerance)
-    invariant is_latest_acceptable(latest_accepted, samples_given(), tally.wiring, tolerance)
-    invariant window.map(held => held.size) == latest
+    invariant is_latest_acceptable(latest_accepted_number, samples_given(), tally.wiring, tolerance)
+    invariant window.map(held => held.size) == last_count
     invariant if window is not none { tally.count == 0 }
     invariant {
       acceptable = samples_given().filter(given => is_acceptable(given, tally.wiring, tolerance))
       acceptable.size + discards.size == number
-        and acceptable == if window is some(held) { held.pushed } else { tally.accepted }
+        and acceptable == if window is some(held) { held.pushed } else { tally.used }
     }
 
     number += 1
-    rejection = if edit window is some(held) {
-      hold_if_acceptable(edit held, sample, tally)
-    } else {
-      tally.add(sample)
-    }
-
-    if rejection is some(excess) {
+    if sample.first_excess(tally.wiring, tally.tolerance) is some(excess) {
       discards.push(Discard { number, excess })
     } else {
-      latest_accepted = number
+      latest_accepted_number = number
+      if edit window is some(held) { held.push(sample) } else { tally.add(sample) }
     }
   }
 
+  // Only now is it known which accepted samples are the latest.
   if take window is some(held) {
     samples = held.into_samples()
     for index, sample in samples {
-      invariant tally.accepted == samples[..index]
+      invariant tally.used == samples[..index]
 
-      _ = tally.add(sample)
+      tally.add(sample)
     }
   }
 
-  Outcome { tally, discards, sample_count: number, latest_accepted }
+  Outcome { tally, discards, dump_sample_count: number, latest_accepted_number }
 }

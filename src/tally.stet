@@ -1,6 +1,7 @@
-// Adds up the accepted samples, and keeps the discarded ones out.
+// Adds up the samples that a report uses. Those are all that were accepted, or with --last, the
+// latest of them.
 
-import ./strip { Excess, Phase, Sample, Tolerance, Wiring, draw_of, is_acceptable, is_first_excess }
+import ./strip { Phase, Sample, Tolerance, Wiring, draw_of, is_acceptable }
 
 pub type Tally {
   pub readonly wiring: Wiring,
@@ -9,15 +10,15 @@ pub type Tally {
   sums: [Int; 3] = [0; 3],
   pub readonly peaks: [Int; 3] = [0; 3],
   outlet_peaks: List<u16>,
-  pub readonly accepted: ProofOnly<List<Sample>> = proof_only([]),
+  pub readonly used: ProofOnly<List<Sample>> = proof_only([]),
 }
   // The figures come from acceptable samples, and from nothing else.
-  claim every sample in @accepted { is_acceptable(sample, @wiring, @tolerance) }
-  claim @count == @accepted.size
-  claim every phase in 0..3 { @sums[phase] == sum_of_totals(@accepted, phase) }
-  claim every phase: Phase { @peaks[Int(phase)] == peak_of(phase, @accepted, @wiring) }
+  claim every sample in @used { is_acceptable(sample, @wiring, @tolerance) }
+  claim @count == @used.size
+  claim every phase in 0..3 { @sums[phase] == sum_of_totals(@used, phase) }
+  claim every phase: Phase { @peaks[Int(phase)] == peak_of(phase, @used, @wiring) }
   claim @outlet_peaks.size == @wiring.size
-  claim every outlet, peak in @outlet_peaks { (peak == 0) == is_always_zero(outlet, @accepted) }
+  claim every outlet, peak in @outlet_peaks { (peak == 0) == is_always_zero(outlet, @used) }
 
 pub spec fn sum_of_totals(samples: [Sample], phase: Int) -> Int {
   samples.sum(sample => sample.totals.get(phase) else 0)
@@ -36,11 +37,11 @@ spec fn is_always_zero(outlet: Int, samples: [Sample]) -> Bool {
   every sample in samples { sample.outlets.get(outlet) == 0 }
 }
 
-// Whether the outlet with this number is on the phase, and reads 0 in every accepted sample.
+// Whether the outlet with this number is on the phase, and reads 0 in every sample that's used.
 pub spec fn is_idle_on(phase: Phase, number: Int, tally: Tally) -> Bool {
   1 <= number <= tally.wiring.size
     and tally.wiring[number - 1] == phase
-    and is_always_zero(number - 1, tally.accepted)
+    and is_always_zero(number - 1, tally.used)
 }
 
 pub spec fn is_ascending(numbers: [Int]) -> Bool {
@@ -52,20 +53,11 @@ pub fn Tally.new(take wiring: Wiring, tolerance: Tolerance) -> Tally {
   Tally { wiring, tolerance, outlet_peaks }
 }
 
-// Counts the sample, or else discards it and returns the reason.
-pub fn Tally.add(edit self, sample: Sample) -> Excess? {
+pub fn Tally.add(edit self, sample: Sample) {
   require sample.outlets.size == @wiring.size
-  claim (result is none) == is_acceptable(sample, @wiring, @tolerance)
-  claim if result is some(excess) { is_first_excess(excess, sample, @wiring, @tolerance) }
-  claim if result is none {
-    @accepted == old @accepted + [sample]
-  } else {
-    identical(self, old self)
-  }
-
+  proved require is_acceptable(sample, @wiring, @tolerance)
+  claim @used == old @used + [sample]
   claim @wiring == old @wiring and @tolerance == old @tolerance
-
-  if sample.first_excess(@wiring, @tolerance) is some(excess) { return excess }
 
   for phase in 0..3 { @sums[phase] += sample.totals[phase] }
   for phase in Phase.all {
@@ -77,18 +69,15 @@ pub fn Tally.add(edit self, sample: Sample) -> Excess? {
   }
 
   @count += 1
-  @accepted = proof_only(@accepted + [sample])
-  none
+  @used = proof_only(@used + [sample])
 }
 
-// Returns each phase's mean milliamps, rounded down, or none if no sample has been accepted.
+// Returns each phase's mean milliamps, rounded down, or none if no sample has been added.
 pub fn Tally.loads(self) -> [u16; 3]? {
   claim never panics
-  claim (result is none) == @accepted.is_empty()
+  claim (result is none) == @used.is_empty()
   claim if result is some(loads) {
-    every phase in 0..3 {
-      loads[phase] == sum_of_totals(@accepted, phase) / @accepted.size
-    }
+    every phase in 0..3 { loads[phase] == sum_of_totals(@used, phase) / @used.size }
   }
 
   if @count == 0 { return none }
