@@ -2,16 +2,25 @@
 
 import cli
 import io
-import system
-import unix
+import unix { Stderr }
 import ./chip { Chip, DamagedDump }
 import ./dump_file { DumpChanged }
+import ./messages { Failure, MessageLost, Warning, print_discards, print_warning }
 import ./options { Options }
 import ./report { Report }
-import ./sampling {
-  Discard, Outcome, are_discards_of, is_latest_acceptable, samples_given, samples_to_use,
+import ./sampling { Outcome, are_discards_of, is_latest_acceptable, samples_given, samples_to_use }
+import ./strip { Phase, is_acceptable }
+
+// The claims give these as README.md's numbers, so that a slip here can't change both.
+table Exit           | code: u8 {
+  reported           | 0
+  no_accepted_sample | 1
+  bad_input          | 2
+  output_lost        | 3
+  no_room            | 4
 }
-import ./strip { Phase, Tolerance, is_acceptable }
+
+fn give_up(exit: Exit, failure: Failure) -> u8 { io.report(exit.code, failure.message()) }
 
 fn read_chip(options: Options) -> Outcome {
   // The driver gets all of the dump that the user named, and nothing else.
@@ -25,50 +34,6 @@ fn read_chip(options: Options) -> Outcome {
 
   var chip = Chip.open(dump_file.read(options.dump.path()))
   sampling.take_all(edit chip, options.tolerance, options.last_count)
-}
-
-fn explain(discard: Discard, tolerance: Tolerance) -> Text {
-  excess = discard.excess
-  "phase-readout: sample {discard.number} discarded: {excess.phase.label}'s outlets add up to"
-    + " {excess.outlet_sum} mA, over its total of {excess.total} mA plus {tolerance} mA"
-}
-
-data MessageLost { reason: system.FsError }
-
-// Writes a line to standard error. io.print_error would ignore a write that fails.
-fn print_message(line: Str) {
-  claim Stderr.write.calls.size == 1
-  claim before Stderr.write(bytes) { bytes == "{line}\n".bytes }
-  claim succeeds == (Stderr.write returned :done) and fails == (Stderr.write returned :failed(_))
-
-  if Stderr.write("{line}\n") is :failed(reason) { fail MessageLost { reason } }
-}
-
-// These stay out of the report, so that it's the same as if the samples had never been taken.
-fn print_discards(discards: [Discard], tolerance: Tolerance) {
-  // Each discard gets one line, in order, until one is lost. Nothing else is printed.
-  claim never uses Log except [print_message]
-  claim fails == (print_message failed _)
-  claim if succeeds {
-    print_message.calls.size == discards.size and not Stderr.write returned :failed(_)
-  }
-
-  claim before print_message(line) {
-    discards.get(print_message.calls.size) is some(discard) and line == explain(discard, tolerance)
-  }
-
-  for discard in discards { print_message(explain(discard, tolerance)) }
-}
-
-fn print_warning(outcome: Outcome, latest_accepted_number: Int) {
-  claim never uses Log except [print_message]
-  claim print_message.calls.size == 1 and fails == (print_message failed _)
-
-  print_message(
-    "phase-readout: warning: discarded {outcome.discards.size} of {outcome.dump_sample_count} samples,"
-      + " so a peak may be higher and an idle outlet in use;"
-      + " the latest accepted is sample {latest_accepted_number}"
-  )
 }
 
 // Whether the driver opened the dump and read to its end, and found no damage.
@@ -137,14 +102,20 @@ fn main() -> u8 {
 
   // The warning comes once, after the discards, and its numbers are of the whole dump.
   claim print_warning.calls.size <= 1
-  claim before print_warning(outcome, latest_accepted_number) {
+  claim before print_warning(warning) {
     print_discards returned _
       and last Options.read returned options
       and last Chip.wiring returned wiring
       and needs_warning(options, wiring)
-      and outcome.dump_sample_count == samples_given().size
-      and are_discards_of(outcome.discards, samples_given(), wiring, options.tolerance)
-      and is_latest_acceptable(latest_accepted_number, samples_given(), wiring, options.tolerance)
+      and warning.dump_sample_count == samples_given().size
+      and warning.discard_count
+        == samples_given().count(sample => not is_acceptable(sample, wiring, options.tolerance))
+      and is_latest_acceptable(
+        warning.latest_accepted_number,
+        samples_given(),
+        wiring,
+        options.tolerance,
+      )
   }
 
   // No report comes before the discards, or after a line that was lost from standard error.
@@ -169,7 +140,8 @@ fn main() -> u8 {
   claim after Options.read() returned _ {
     (result == 0 or result == 4) == (io.write_stdout returned _)
       and (result == 2) == (read_chip failed _)
-      and (result == 3) == (io.write_stdout failed _ or (result != 1 and print_message failed _))
+      and (result == 3)
+        == (io.write_stdout failed _ or (result != 1 and messages.print_message failed _))
       and (result == 2 or is_read_to_end())
   }
 
@@ -183,10 +155,9 @@ fn main() -> u8 {
   options = Options.read() catch e { return cli.report(e) }
   outcome = read_chip(options) catch e {
     return match e {
-      io.Error(error) => io.report(2, "phase-readout: {error}")
-      DumpChanged(_) => io.report(2, "phase-readout: the dump changed while it was being read")
-      DamagedDump(damage) =>
-        io.report(2, "phase-readout: line {damage.line}: {system.unquoted_line(damage.message)}")
+      io.Error(error) => give_up(:bad_input, :unreadable(error))
+      DumpChanged(_) => give_up(:bad_input, :changed)
+      DamagedDump(damage) => give_up(:bad_input, :damaged(damage))
     }
   }
 
@@ -195,29 +166,26 @@ fn main() -> u8 {
     .any(sample => is_acceptable(sample, outcome.tally.wiring, options.tolerance))
 
   report = Report.of(outcome.tally, options.limit_request) else {
-    // There's no report either way, so a lost message leaves the exit code at 1.
+    // There's no report either way, so a lost message doesn't change the exit code.
     print_discards(outcome.discards, options.tolerance) catch MessageLost(_) {}
-    if outcome.discards.is_empty() {
-      return io.report(1, "phase-readout: the dump has no samples")
-    }
-
-    return io.report(1, "phase-readout: every sample was discarded")
+    return give_up(
+      :no_accepted_sample,
+      if outcome.discards.is_empty() { :no_samples } else { :all_discarded },
+    )
   }
 
   {
     print_discards(outcome.discards, options.tolerance)
-    if options.limit_request is not none
-        and not outcome.discards.is_empty()
-        and outcome.latest_accepted_number is some(number) {
-      print_warning(outcome, number)
+    if options.limit_request is not none and Warning.of(outcome) is some(warning) {
+      print_warning(warning)
     }
-  } catch e {
-    return io.report(3, "phase-readout: a message was lost, so there's no report: {e.reason}")
+  } catch lost {
+    return give_up(:output_lost, :message_lost(lost))
   }
 
-  io.write_stdout(report.to_text()) catch e {
-    return io.report(3, "phase-readout: the report was lost: {e}")
+  io.write_stdout(report.to_text()) catch error {
+    return give_up(:output_lost, :report_lost(error))
   }
 
-  if report.says_no_room() { 4 } else { 0 }
+  if report.says_no_room() { Exit.no_room.code } else { Exit.reported.code }
 }
