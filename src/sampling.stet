@@ -25,6 +25,11 @@ pub spec fn samples_given() -> [Sample] {
   Chip.next_sample.calls.flat_map(call => listed(call.result))
 }
 
+// The wiring that the driver has given.
+pub spec fn wiring_given() -> [Phase] {
+  if Chip.wiring.calls.last() is some(call) and call.result is some(wiring) { wiring } else { [] }
+}
+
 // The samples that a report is of: the latest acceptable ones, or with no count, all of them.
 pub spec fn samples_to_use(
   samples: [Sample],
@@ -133,7 +138,7 @@ pub fn take_all(edit chip: Chip, tolerance: Tolerance, last_count: SampleCount?)
 
   claim if succeeds { last Chip.next_sample returned none }
   claim if succeeds {
-    last Chip.wiring returned wiring and result.tally.wiring == wiring
+    Chip.wiring returned _ and result.tally.wiring == wiring_given()
   }
 
   var tally = Tally(chip.wiring(), tolerance), discards = List<Discard>()
