@@ -1,6 +1,6 @@
 // These tests, and those in command_tests/, run the real main and the real C driver on a simulated
 // machine. This file has what they share, and the tests of a plain run and of README.md.
-import server/scenarios { CommandResult, run_command, start_command }
+import server/scenarios { CommandResult, run_command, start_command, write_file }
 import ./helpers { dump_of, sample_lines }
 import ./strip { Sample, Wiring }
 
@@ -152,7 +152,8 @@ test "README.md's examples give what they show" with scenarios {
     ("--last 2 --limit 8000", "moved", moved_dump),
   )
   on_test_machine(() => {
-    result = run_command("{options} -", input: dump)
+    write_file("examples/{name}.dump", dump)
+    result = run_command("{options} examples/{name}.dump")
     shown = (result.stderr + result.stdout).lines()
       .map(line => if line == "" { "\n" } else { "    {line}\n" })
     expect result.exit_code == 0
